@@ -1,0 +1,15 @@
+# Notes
+
+## Open questions about the spec
+- **What are "the program's objects"?** A Stet library can't see its caller's variables. So each call that may collect takes the program's roots, which are any value that holds qubits, and follows them through records, lists, maps and the simulator's own heap of shared objects. A qubit that's only in a variable that wasn't passed counts as abandoned.
+- **What does the memory limit count?** It's taken to be the bytes of all the state arrays together, at 16 bytes an amplitude. Bookkeeping and the program's objects aren't counted.
+- **What if collection doesn't free enough?** The call fails, and its gate isn't applied. The limit is never exceeded, and no reachable qubit is given up to make room.
+
+## Rules that must always hold
+1. The collector never measures or removes a qubit that my program can still reach.
+2. Averaged over the hidden outcomes, my surviving qubits keep their probabilities, within rounding error.
+3. A collection removes every unreachable qubit, and each removal exactly halves its group's array.
+4. A group that's wholly unreachable is dropped without any measurement.
+5. Qubits that have never interacted stay in separate arrays.
+6. The arrays stay within the memory limit, and a merge is only refused after a collection has failed to make room.
+7. The same seed and the same calls give the same results.
