@@ -1,0 +1,9 @@
+// Complex numbers, with only the operations that gates need.
+
+pub data Complex { re: F64, im: F64 = 0.0 }
+
+pub const zero = Complex { re: 0.0 }
+pub const one = Complex { re: 1.0 }
+
+// Returns the number of length 1 that's at this angle, in radians.
+pub fn at_angle(angle: F64) -> Complex { Complex { re: angle.cos(), im: angle.sin() } }

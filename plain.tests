@@ -1,0 +1,73 @@
+// A slow, obvious simulator for the tests to compare with. It keeps one array, in which bit k of an
+// index is qubit k's value. It builds its gates from the Pauli matrices, as a textbook does, and
+// calls nothing of the package's.
+
+import math { pi }
+import ./gates { Gate }
+
+pub data Amplitude { re: F64, im: F64 }
+
+pub Amplitude is vector
+
+pub fn Amplitude.times(self, other: Amplitude) -> Amplitude {
+  Amplitude { re: @re * other.re - @im * other.im, im: @re * other.im + @im * other.re }
+}
+
+pub fn Amplitude.weight(self) -> F64 { @re * @re + @im * @im }
+
+pub const nought = Amplitude { re: 0.0, im: 0.0 }
+pub const unit = Amplitude { re: 1.0, im: 0.0 }
+
+const i = Amplitude { re: 0.0, im: 1.0 }
+
+pub fn is_close(a: F64, b: F64) -> Bool { (a - b).abs() < 1e-12 }
+
+pub fn are_close(a: [Amplitude], b: [Amplitude]) -> Bool {
+  a.size == b.size and List.filled_by(a.size, k => a[k] - b[k]).all(gap => gap.weight() < 1e-24)
+}
+
+pub fn is_set(index: Int, bit: Int) -> Bool { (index >> bit) % 2 == 1 }
+
+// Returns what a gate makes of one qubit's two amplitudes.
+pub fn turn(gate: Gate, a: Amplitude, b: Amplitude) -> (Amplitude, Amplitude) {
+  match gate {
+    :x => (b, a)
+    :y => (-(i * b), i * a)
+    :z => (a, -b)
+    :h => ((a + b) / F64(2).sqrt(), (a - b) / F64(2).sqrt())
+    :s => turn(:phase(pi / 2.0), a, b)
+    :t => turn(:phase(pi / 4.0), a, b)
+    :phase(angle) => (a, b * Amplitude { re: angle.cos(), im: angle.sin() })
+    :rx(angle) => rotate(:x, angle, a, b)
+    :ry(angle) => rotate(:y, angle, a, b)
+    :rz(angle) => rotate(:z, angle, a, b)
+  }
+}
+
+fn rotate(axis: Gate, angle: F64, a: Amplitude, b: Amplitude) -> (Amplitude, Amplitude) {
+  (turned_a, turned_b) = turn(axis, a, b)
+  (cos, sin) = ((angle / 2.0).cos(), (angle / 2.0).sin())
+  (a * cos - i * turned_a * sin, b * cos - i * turned_b * sin)
+}
+
+pub fn apply(edit state: [Amplitude], gate: Gate, controls: [Int], target: Int) {
+  for index in 0..state.size {
+    if is_set(index, target) or not controls.all(bit => is_set(index, bit)) { continue }
+    partner = index + (1 << target)
+    (state[index], state[partner]) = turn(gate, state[index], state[partner])
+  }
+}
+
+// One gate of each kind.
+pub const sample_gates: List<Gate> = [
+  :x,
+  :y,
+  :z,
+  :h,
+  :s,
+  :t,
+  :phase(0.7),
+  :rx(1.1),
+  :ry(-2.3),
+  :rz(0.4),
+]
