@@ -1,0 +1,92 @@
+// The vector loops that run over one or two pages of a state array.
+//
+// A row is two neighboring amplitudes, which fill one 32-byte vector. So bit 0 of an amplitude's
+// index picks a lane of a row, and the bits above it pick the row. A `mask` here is about a row's
+// index, and a loop only visits the rows that have all of its bits.
+
+import ./complex { Complex }
+
+// The real and imaginary parts of the even lane's amplitude, and then the odd lane's.
+pub type Row = [F64; 4]
+
+// A complex factor for each lane, laid out so that multiplying a row takes one shuffle.
+pub type Factor { straight: Row, crossed: Row }
+
+pub inline fn Factor.new(even: Complex, odd: Complex) -> Factor {
+  Factor {
+    straight: [even.re, even.re, odd.re, odd.re],
+    crossed: [-even.im, even.im, -odd.im, odd.im],
+  }
+}
+
+// A 2 by 2 matrix for each lane.
+pub type Mixer = [[Factor; 2]; 2]
+
+inline fn times(factor: Factor, row: Row) -> Row {
+  var product = [0.0; 4]
+  for k in 0..4 {
+    product[k] = factor.straight[k] * row[k] + factor.crossed[k] * row[k ^ 1]
+  }
+
+  product
+}
+
+inline fn combine(factors: [Factor; 2], first: Row, second: Row) -> Row {
+  left = times(factors[0], first)
+  right = times(factors[1], second)
+  var sum = [0.0; 4]
+  for k in 0..4 { sum[k] = left[k] + right[k] }
+  sum
+}
+
+// Returns the next index after `at` that has the same `fixed` bits. Setting those bits first makes
+// the carry pass over them.
+inline fn next_index(at: Int, fixed: Int) -> Int { (((at | fixed) + 1) & ~fixed) | (at & fixed) }
+
+pub simd fn scale(edit rows: [Row], mask: Size, take factor: Factor) {
+  var at: Int = mask
+  for _ in 0..rows.size >> mask.count_ones() {
+    rows[at] = times(factor, rows[at])
+    at = next_index(at, mask)
+  }
+}
+
+// Mixes the two lanes of each row. The first factor is for a lane itself, and the second for its
+// neighbor.
+pub simd fn mix_lanes(edit rows: [Row], mask: Size, take factors: [Factor; 2]) {
+  var at: Int = mask
+  for _ in 0..rows.size >> mask.count_ones() {
+    row = rows[at]
+    var swapped = [0.0; 4]
+    for k in 0..4 { swapped[k] = row[k ^ 2] }
+    rows[at] = combine(factors, row, swapped)
+    at = next_index(at, mask)
+  }
+}
+
+// Mixes each two rows whose indexes differ only in the one bit of `stride`.
+pub simd fn mix_rows(edit rows: [Row], stride: Size, mask: Size, take mixer: Mixer) {
+  fixed = mask | stride
+  var at: Int = mask
+  for _ in 0..rows.size >> fixed.count_ones() {
+    low = rows[at]
+    high = rows[at + stride]
+    rows[at] = combine(mixer[0], low, high)
+    rows[at + stride] = combine(mixer[1], low, high)
+    at = next_index(at, fixed)
+  }
+}
+
+// Mixes each row of one page with the same row of another.
+pub simd fn mix_pages(edit lows: [Row], edit highs: [Row], mask: Size, take mixer: Mixer) {
+  require lows.size == highs.size
+
+  var at: Int = mask
+  for _ in 0..lows.size >> mask.count_ones() {
+    low = lows[at]
+    high = highs[at]
+    lows[at] = combine(mixer[0], low, high)
+    highs[at] = combine(mixer[1], low, high)
+    at = next_index(at, mask)
+  }
+}
