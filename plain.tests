@@ -71,3 +71,24 @@ pub const sample_gates: List<Gate> = [
   :ry(-2.3),
   :rz(0.4),
 ]
+
+// Returns the state of two separate groups together, with the second as the high bits.
+pub fn joined(low: [Amplitude], high: [Amplitude]) -> List<Amplitude> {
+  high.flat_map(b => low.map(a => a * b))
+}
+
+// Returns the chance that each of these bits would be measured to have its value.
+pub fn probability(state: [Amplitude], outcome: [(Int, Bool)]) -> F64 {
+  var total = 0.0
+  for index, amplitude in state {
+    if outcome.all(((bit, value)) => is_set(index, bit) == value) { total += amplitude.weight() }
+  }
+
+  total
+}
+
+// Returns the state once a bit has been measured to have this value. The bit stays in the array.
+pub fn collapsed(state: [Amplitude], bit: Int, value: Bool) -> List<Amplitude> {
+  length = probability(state, [(bit, value)]).sqrt()
+  List.filled_by(state.size, k => if is_set(k, bit) == value { state[k] / length } else { nought })
+}

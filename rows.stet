@@ -90,3 +90,49 @@ pub simd fn mix_pages(edit lows: [Row], edit highs: [Row], mask: Size, take mixe
     at = next_index(at, mask)
   }
 }
+
+// Appends each row, multiplied by the factor.
+pub simd fn push_scaled(edit out: List<Row>, rows: [Row], take factor: Factor) {
+  for row in rows { out.push(times(factor, row)) }
+}
+
+// Appends the rows whose index has the one bit of `stride` equal to `value`, multiplied by `scale`.
+pub simd fn push_half(edit out: List<Row>, rows: [Row], stride: Size, value: Bool, scale: F64) {
+  var at = if value { stride } else { 0 }
+  for _ in 0..rows.size / 2 {
+    var row = rows[at]
+    for k in 0..4 { row[k] *= scale }
+    out.push(row)
+    at = next_index(at, stride)
+  }
+}
+
+// Appends just the odd or the even lane of each row, multiplied by `scale`.
+pub simd fn push_lane(edit out: List<Row>, rows: [Row], is_odd: Bool, scale: F64) {
+  require rows.size % 2 == 0
+
+  re = if is_odd { 2 } else { 0 }
+  for at in 0..rows.size / 2 {
+    first = rows[2 * at]
+    second = rows[2 * at + 1]
+    var row = [first[re], first[re + 1], second[re], second[re + 1]]
+    for k in 0..4 { row[k] *= scale }
+    out.push(row)
+  }
+}
+
+// Adds up the squares in the rows whose index has the bits of `value` under `mask`, and then those
+// in all the other rows.
+pub simd fn sum_squares(rows: [Row], mask: Size, value: Size) -> (Row, Row) {
+  var inside = [0.0; 4], outside = [0.0; 4]
+  for at, row in rows {
+    share = if (at & mask) == value { 1.0 } else { 0.0 }
+    for k in 0..4 {
+      square = row[k] * row[k]
+      inside[k] += square * share
+      outside[k] += square * (1.0 - share)
+    }
+  }
+
+  (inside, outside)
+}

@@ -9,8 +9,9 @@ import ./complex { Complex, one, zero }
 import ./gates { Matrix }
 import ./rows { Factor, Mixer, Row }
 
-// A full page has 2 to the power of this many amplitudes.
-pub type PageBits = Int where 1 <= it <= 20
+// A full page has 2 to the power of this many amplitudes. It needs at least two rows, so that half
+// of it is a whole number of rows. Only tests use a size other than the default.
+pub type PageBits = Int where 2 <= it <= 20
 
 // That's 256 KB. Smaller pages were slower to allocate, and larger ones are harder to share.
 pub const default_page_bits: PageBits = 14
@@ -98,4 +99,139 @@ fn mixer_for(matrix: Matrix, controls: Place) -> Mixer {
     [Factor(even[0][0], matrix[0][0]), Factor(even[0][1], matrix[0][1])],
     [Factor(even[1][0], matrix[1][0]), Factor(even[1][1], matrix[1][1])],
   ]
+}
+
+// Adds another group's qubits as the high bits. It's cheapest if the other is the smaller one.
+pub fn State.join(edit self, other: State) {
+  require @page_bits == other.page_bits
+
+  if @size >= @page_size() { @join_in_place(other) } else { @join_short_page(other) }
+  @size *= other.size
+}
+
+// The joined array is a copy of this one for each of the other's amplitudes, multiplied by it. The
+// pages that are here already become the first copy.
+fn State.join_in_place(edit self, other: State) {
+  count = @pages.size
+  added = parallel.filled_by(count * (other.size - 1), k => {
+    var page = page_for(@page_size())
+    rows.push_scaled(edit page, @pages[k % count], other.factor(1 + k / count))
+    page
+  })
+
+  first = other.factor(0)
+  @pages.parallel_each((_, edit page) => rows.scale(edit page, 0, first))
+  @pages.append(added)
+}
+
+// Here several copies fit in each page.
+fn State.join_short_page(edit self, other: State) {
+  copies = min(other.size, @page_size() / @size)
+  @pages = parallel.filled_by(other.size / copies, number => {
+    var page = page_for(copies * @size)
+    for k in 0..copies {
+      rows.push_scaled(edit page, @pages[0], other.factor(number * copies + k))
+    }
+
+    page
+  })
+}
+
+// Returns an empty page with room for just this many amplitudes.
+fn page_for(size: Size) -> Page {
+  var page = Page()
+  page.reserve_exact(size / 2)
+  page
+}
+
+// Returns one amplitude, as a factor for both lanes.
+fn State.factor(self, index: Size) -> Factor {
+  place = @place_of(index)
+  row = @pages[place.page][place.row]
+  amplitude = if place.lane {
+    Complex { re: row[2], im: row[3] }
+  } else {
+    Complex { re: row[0], im: row[1] }
+  }
+
+  Factor(amplitude, amplitude)
+}
+
+// The squared lengths of the amplitudes that match a pattern, and of the rest. They add up to 1,
+// apart from rounding.
+data Weights { inside: F64, outside: F64 }
+
+Weights is vector
+
+// Dividing by the total cancels the drift of many gates, and makes a certainty exactly 1.
+fn Weights.share(self) -> F64 { @inside / (@inside + @outside) }
+
+fn State.weigh(self, mask: Size, value: Size) -> Weights {
+  (asked, wanted) = (@place_of(mask), @place_of(value))
+  by_page = parallel.filled_by(@pages.size, number => {
+    (inside, outside) = rows.sum_squares(@pages[number], asked.row, wanted.row)
+    var weights = Weights { inside: 0.0, outside: outside.sum() }
+    for is_odd in [false, true] {
+      weight = if is_odd { inside[2] + inside[3] } else { inside[0] + inside[1] }
+      matches = (number & asked.page) == wanted.page and (not asked.lane or is_odd == wanted.lane)
+      if matches { weights.inside += weight } else { weights.outside += weight }
+    }
+
+    weights
+  })
+
+  // The pages are added in order, so that a seed gives the same results on any number of cores.
+  var total = Weights { inside: 0.0, outside: 0.0 }
+  for weights in by_page { total += weights }
+  total
+}
+
+// Returns the chance that measuring the bits in `mask` would give those of `value`.
+pub fn State.probability(self, mask: Size, value: Size) -> F64 { @weigh(mask, value).share() }
+
+// Measures a bit, and takes it out of the array. The bits above it move down by one. The outcome is
+// 1 if `draw`, which should be uniform from 0 up to but not including 1, is below the chance of 1.
+pub fn State.remove(edit self, bit: Bit, draw: F64) -> Bool {
+  require (1 << bit) < @size, @size >= 4
+
+  weights = @weigh(1 << bit, 1 << bit)
+  outcome = draw < weights.share()
+  scale = 1.0 / (if outcome { weights.inside } else { weights.outside }).sqrt()
+  stride = @place_of(1 << bit)
+  if bit >= @page_bits {
+    @keep_pages(stride.page, outcome, scale)
+  } else {
+    @keep_half_of_each_page(stride, outcome, scale)
+  }
+
+  @pages.retain(page => not page.is_empty())
+  @size /= 2
+  outcome
+}
+
+// Frees the pages that have the other outcome, and leaves empty ones in their place.
+fn State.keep_pages(edit self, stride: Size, outcome: Bool, scale: F64) {
+  factor = Factor(Complex { re: scale }, Complex { re: scale })
+  @pages.parallel_each((number, edit page) => {
+    if has_all(number, stride) == outcome { rows.scale(edit page, 0, factor) } else { page = [] }
+  })
+}
+
+// Packs what's kept of each two pages into the first, and leaves the second empty.
+fn State.keep_half_of_each_page(edit self, stride: Place, outcome: Bool, scale: F64) {
+  packed_size = min(@size / 2, @page_size())
+  @pages.parallel_chunks(2, (_, edit pair) => {
+    var packed = page_for(packed_size)
+    for edit page in pair {
+      if stride.lane {
+        rows.push_lane(edit packed, page, outcome, scale)
+      } else {
+        rows.push_half(edit packed, page, stride.row, outcome, scale)
+      }
+
+      page = []
+    }
+
+    pair[0] = packed
+  })
 }

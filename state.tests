@@ -1,5 +1,6 @@
 import random
-import ./plain { Amplitude, are_close, is_set }
+import ./gates { Gate }
+import ./plain { Amplitude, are_close, is_close, is_set }
 
 // Returns amplitudes that are all different, so that any mix-up of indexes shows.
 fn scrambled(qubits: Int, seed: Int) -> List<Amplitude> {
@@ -15,16 +16,20 @@ fn state_of(amplitudes: [Amplitude], page_bits: PageBits) -> State {
   State { size: amplitudes.size, page_bits, pages }
 }
 
-// Whether the state has these amplitudes, in just the pages that they need.
-fn State.holds(self, expected: [Amplitude]) -> Bool {
+fn State.stored(self) -> List<Amplitude> {
   var stored = List<Amplitude>()
   for row in @pages.flatten() {
     stored.extend([Amplitude { re: row[0], im: row[1] }, Amplitude { re: row[2], im: row[3] }])
   }
 
+  stored
+}
+
+// Whether the state has these amplitudes, in just the pages that they need.
+fn State.holds(self, expected: [Amplitude]) -> Bool {
   @size == expected.size
     and @pages.all(page => 2 * page.size == min(@size, @page_size()))
-    and are_close(stored, expected)
+    and are_close(@stored(), expected)
 }
 
 test "a new qubit is 0 or 1" {
@@ -33,7 +38,7 @@ test "a new qubit is 0 or 1" {
 }
 
 test "every gate, target and set of controls agrees with the plain simulator" {
-  page_bits = each(1, 3, 5, default_page_bits)
+  page_bits = each(2, 3, 5, default_page_bits)
   target = each(0..5)
   var expected = scrambled(5, target)
   var state = state_of(expected, page_bits)
@@ -46,4 +51,88 @@ test "every gate, target and set of controls agrees with the plain simulator" {
       expect state.holds(expected)
     }
   }
+}
+
+// The largest number that a generator can draw.
+const last_draw = 0.9999999999999999
+
+test "joining multiplies every two amplitudes" {
+  page_bits = each(2, 3, 5, default_page_bits)
+  low = scrambled(each(1..=4), 1)
+  high = scrambled(each(1..=4), 2)
+  var state = state_of(low, page_bits)
+  state.join(state_of(high, page_bits))
+  expect state.holds(plain.joined(low, high))
+}
+
+test "every pattern has the plain simulator's probability" {
+  amplitudes = scrambled(4, 3)
+  state = state_of(amplitudes, each(2, 3, default_page_bits))
+  for mask in 0..16 {
+    for value in 0..16 {
+      outcome = [0, 1, 2, 3].filter(bit => is_set(mask, bit)).map(bit => (bit, is_set(value, bit)))
+      expect is_close(state.probability(mask, value & mask), plain.probability(amplitudes, outcome))
+    }
+  }
+}
+
+test "a removal keeps the half that was measured, and the draw picks it by its chance" {
+  qubits = each(2..=5)
+  bit = each(0..qubits)
+  outcome = each(false, true)
+  amplitudes = scrambled(qubits, bit)
+  var state = state_of(amplitudes, each(2, 3, default_page_bits))
+  chance_of_one = plain.probability(amplitudes, [(bit, true)])
+  expect state.remove(bit, chance_of_one + if outcome { -1e-12 } else { 1e-12 }) == outcome
+
+  var expected = List<Amplitude>()
+  for index, amplitude in plain.collapsed(amplitudes, bit, outcome) {
+    if is_set(index, bit) == outcome { expected.push(amplitude) }
+  }
+
+  expect 2 * expected.size == amplitudes.size and state.holds(expected)
+}
+
+// Each of a draw's two ends gives one outcome, so weighting them covers all the hidden outcomes
+// with no sampling error. Equal density matrices agree on every later experiment too.
+test "averaged over both outcomes, a removal leaves the others' density matrix as it was" {
+  bit = each(0..4)
+  page_bits = each(2, 3, default_page_bits)
+  before = scrambled(4, 7)
+  var if_one = state_of(before, page_bits), if_zero = state_of(before, page_bits)
+  chance_of_one = if_one.probability(1 << bit, 1 << bit)
+  expect if_one.remove(bit, 0.0) and not if_zero.remove(bit, last_draw)
+
+  indexes = List.filled_by(16, index => index)
+  zeros = indexes.filter(index => not is_set(index, bit)).map(index => before[index])
+  ones = indexes.filter(index => is_set(index, bit)).map(index => before[index])
+  for row in 0..8 {
+    for column in 0..8 {
+      average = density(if_one.stored(), row, column) * chance_of_one
+        + density(if_zero.stored(), row, column) * (1.0 - chance_of_one)
+      expect are_close([average], [density(zeros, row, column) + density(ones, row, column)])
+    }
+  }
+}
+
+fn density(amplitudes: [Amplitude], row: Int, column: Int) -> Amplitude {
+  amplitudes[row] * Amplitude { re: amplitudes[column].re, im: -amplitudes[column].im }
+}
+
+test "no draw picks an impossible outcome, even after the length has drifted" {
+  value = each(false, true)
+  drift = each(0.999999, 1.000001)
+  drifted = scrambled(2, 5).map(amplitude => amplitude * drift)
+  var state = state_of(drifted, default_page_bits)
+  state.join(State(value, default_page_bits))
+  expect state.remove(2, each(0.0, last_draw)) == value
+}
+
+test "full-sized pages agree with the plain simulator" {
+  var expected = plain.joined(scrambled(13, 1), scrambled(2, 2))
+  var state = state_of(scrambled(13, 1), default_page_bits)
+  state.join(state_of(scrambled(2, 2), default_page_bits))
+  state.apply(Gate.ry(0.3).matrix(), 14, 1 << 13)
+  plain.apply(edit expected, :ry(0.3), [13], 14)
+  expect state.pages.size == 2 and state.holds(expected)
 }
