@@ -124,3 +124,51 @@ pub fn Register.probability(self, outcome: [(Qubit, Bool)]) -> F64 {
 
   chance
 }
+
+// What the collector did. It doesn't say how any hidden measurement came out.
+pub data Swept {
+  // Qubits that were measured out of a group that's still in use.
+  measured_qubits: Size = 0,
+
+  // Wholly unreachable groups, and the qubits in them. None of those was measured.
+  dropped_groups: Size = 0,
+  dropped_qubits: Size = 0,
+}
+
+// Removes every qubit that isn't held.
+pub fn Register.sweep(edit self, held: Set<Qubit>, edit rng: Rng) -> Swept {
+  var swept = Swept {}
+  for id in @groups.keys() {
+    if @groups[id].members.any(qubit => held.has(qubit)) {
+      swept.measured_qubits += @measure_unheld(id, held, edit rng)
+    } else {
+      swept.dropped_qubits += @drop_group(id)
+      swept.dropped_groups += 1
+    }
+  }
+
+  swept
+}
+
+// Nothing else is entangled with a whole group, so no outcome of measuring it could matter.
+fn Register.drop_group(edit self, id: GroupId) -> Size {
+  group = @take_group(id)
+  for qubit in group.members { _ = @homes.swap_remove(qubit) }
+  group.members.size
+}
+
+// Returns how many were measured. It starts at the highest bit, which is the cheapest to remove,
+// and so that the bits that are still to be visited don't move.
+fn Register.measure_unheld(edit self, id: GroupId, held: Set<Qubit>, edit rng: Rng) -> Size {
+  edit group = @groups[id]
+  count = group.members.size
+  for bit in reverse 0..count {
+    qubit = group.members[bit]
+    if held.has(qubit) { continue }
+    _ = group.remove(bit, edit rng)
+    _ = @homes.swap_remove(qubit)
+    @amplitudes -= group.state.size
+  }
+
+  count - group.members.size
+}
