@@ -5,3 +5,8 @@
 pub type Qubit { internal number: Size }
 
 pub Qubit is Equal
+
+// An object in one simulator's heap. Copies of the handle all refer to the same object.
+pub type Ref { internal number: Size }
+
+pub Ref is Equal
