@@ -63,6 +63,22 @@ fn Register.take_group(edit self, id: GroupId) -> Group {
   group
 }
 
+// Returns what `amplitudes` would be if these qubits were all in one group, or none if that's too
+// large to count.
+pub fn Register.amplitudes_if_merged(self, qubits: [Qubit]) -> Int? {
+  var homes = List<GroupId>(), others: Int = @amplitudes, merged = 1
+  for qubit in qubits {
+    home = @homes[qubit]
+    if homes.has(home) { continue }
+    homes.push(home)
+    size = @groups[home].state.size
+    others -= size
+    merged = try merged.checked_mul(size)
+  }
+
+  others.checked_add(merged)
+}
+
 // Puts two qubits in the same group. The smaller array is joined to the larger one.
 pub fn Register.merge(edit self, first: Qubit, second: Qubit) {
   if @homes[first] == @homes[second] { return }

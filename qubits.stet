@@ -11,7 +11,7 @@ import ./gates
 import ./groups { Register }
 import ./handles
 import ./objects { Objects }
-import ./state { PageBits, default_page_bits }
+import ./state { default_page_bits }
 import ./tracing { holdings_of }
 
 pub type Gate = gates.Gate
@@ -19,6 +19,15 @@ pub type Qubit = handles.Qubit
 pub type Ref = handles.Ref
 pub type Holdings = tracing.Holdings
 pub trait Traced = tracing.Traced
+
+// Two roots as one, which borrows them.
+pub data Both<First: Traced, Second: Traced> { first: read First, second: read Second }
+
+// Adds to the roots, as a function does that was given its caller's and has qubits of its own. A
+// tuple would do too, but it copies what's put in it.
+pub fn both<First: Traced, Second: Traced>(first: First, second: Second) -> Both<First, Second> {
+  Both { first, second }
+}
 
 // An amplitude is two 64-bit floats.
 pub const bytes_per_amplitude = 16
@@ -28,6 +37,7 @@ pub type Error =
   | collected(Qubit)  // The qubit was missing from the roots of an earlier call.
   | repeated(Qubit)   // The call was given the same qubit twice.
   | angle_not_finite
+  | over_memory_limit(Size)  // The arrays wouldn't fit in this many bytes, even after a collection.
 
 Error is Shown {
   fn text(self) -> Text {
@@ -35,6 +45,7 @@ Error is Shown {
       :collected(qubit) => "qubit {qubit.number} was collected, since no root led to it"
       :repeated(qubit) => "qubit {qubit.number} was given twice"
       :angle_not_finite => "the gate's angle isn't a finite number"
+      :over_memory_limit(bytes) => "the qubits in use need more than memory_limit, {bytes} bytes"
     }
   }
 }
@@ -63,6 +74,7 @@ fn Report.add(edit self, other: Report) {
 
 // `Object` is the type of the objects in its heap. A program that shares none can leave it out.
 pub type Simulator<Object: Traced + Owned = ()> {
+  pub readonly memory_limit: Size,
   register: Register,
   objects: Objects<Object>,
 
@@ -74,14 +86,12 @@ pub type Simulator<Object: Traced + Owned = ()> {
   pub readonly totals: Report,
 }
 
-// The seed decides every measurement, both the program's and the collector's.
-pub fn Simulator.new(seed: Int) -> Simulator<Object> {
-  Simulator<Object>.with_page_bits(seed, default_page_bits)
-}
-
-fn Simulator.with_page_bits(seed: Int, page_bits: PageBits) -> Simulator<Object> {
+// The seed decides every measurement, both the program's and the collector's. The limit is on the
+// bytes of all the arrays together, and a group of n qubits takes 16 * 2^n of them.
+pub fn Simulator.new(seed: Int, memory_limit: Size) -> Simulator<Object> {
   Simulator {
-    register: Register(page_bits),
+    memory_limit,
+    register: Register(default_page_bits),
     objects: Objects<Object>.new(),
     visible_draws: random.stream(seed, 0),
     hidden_draws: random.stream(seed, 1),
@@ -89,8 +99,16 @@ fn Simulator.with_page_bits(seed: Int, page_bits: PageBits) -> Simulator<Object>
   }
 }
 
-// Returns a new qubit, which is 0 and has an array of its own.
-pub fn Simulator.allocate(edit self) -> Qubit { @register.allocate() }
+// Returns a new qubit, which is 0 and has an array of its own. It collects first if there's no
+// room.
+pub fn Simulator.allocate(edit self, roots: any Traced) -> Qubit fails Error {
+  if not @fits(@register.amplitudes + 2) {
+    @collect(roots)
+    if not @fits(@register.amplitudes + 2) { fail :over_memory_limit(@memory_limit) }
+  }
+
+  @register.allocate()
+}
 
 // Applies a gate to one qubit. That needs no memory, so it never collects.
 pub fn Simulator.apply(edit self, gate: Gate, target: Qubit) fails Error {
@@ -99,17 +117,30 @@ pub fn Simulator.apply(edit self, gate: Gate, target: Qubit) fails Error {
   @register.apply(gate.matrix(), [], target)
 }
 
-// Applies a gate to the target wherever all of the controls are 1, after merging their groups.
-pub fn Simulator.controlled(edit self, gate: Gate, controls: [Qubit], target: Qubit) fails Error {
+// Applies a gate to the target wherever all of the controls are 1, after merging their groups. It
+// collects first if that merge would exceed the limit. The controls and the target count as roots.
+pub fn Simulator.controlled(
+  edit self,
+  gate: Gate,
+  controls: [Qubit],
+  target: Qubit,
+  roots: any Traced,
+) fails Error {
   if not gate.has_finite_angle() { fail :angle_not_finite }
-  @check_operands(controls + [target])
+  operands = controls + [target]
+  @check_operands(operands)
+  if not @can_merge(operands) {
+    @collect(both(roots, operands))
+    if not @can_merge(operands) { fail :over_memory_limit(@memory_limit) }
+  }
+
   for control in controls { @register.merge(target, control) }
   @register.apply(gate.matrix(), controls, target)
 }
 
-// Flips the target wherever the control is 1.
-pub fn Simulator.cnot(edit self, control: Qubit, target: Qubit) fails Error {
-  @controlled(:x, [control], target)
+// Flips the target wherever the control is 1. It may collect, as `controlled` does.
+pub fn Simulator.cnot(edit self, control: Qubit, target: Qubit, roots: any Traced) fails Error {
+  @controlled(:x, [control], target, roots)
 }
 
 // Measures a qubit, and returns true for 1. The qubit keeps that value, in an array of its own.
@@ -139,7 +170,7 @@ pub fn Simulator.store(edit self, take object: Object) -> Ref { @objects.store(o
 pub fn Simulator.object(self, ref: Ref) -> edit Object? { try @objects.get(ref) }
 
 // Removes every qubit and object that the roots don't lead to.
-pub fn Simulator.collect(edit self, roots: any Traced) -> Report {
+pub fn Simulator.collect(edit self, roots: any Traced) -> ignorable Report {
   marks = @objects.mark(holdings_of(roots))
   @objects.free(marks.unreached)
   swept = @register.sweep(marks.held, edit @hidden_draws)
@@ -171,6 +202,14 @@ pub fn Simulator.bytes_used(self) -> Int { @register.amplitudes * bytes_per_ampl
 pub fn Simulator.qubit_count(self) -> Size { @register.qubit_count() }
 pub fn Simulator.group_count(self) -> Size { @register.group_count() }
 pub fn Simulator.object_count(self) -> Size { @objects.count() }
+
+fn Simulator.fits(self, amplitudes: Int) -> Bool {
+  amplitudes <= @memory_limit / bytes_per_amplitude
+}
+
+fn Simulator.can_merge(self, operands: [Qubit]) -> Bool {
+  @register.amplitudes_if_merged(operands) is some(amplitudes) and @fits(amplitudes)
+}
 
 fn Simulator.check_live(self, qubit: Qubit) fails Error {
   if not @has(qubit) { fail :collected(qubit) }
