@@ -1,0 +1,268 @@
+// Runs random programs through the package and through a model that's written from the spec.
+//
+// The model keeps every qubit that there ever was in one array. It can't see the hidden outcomes,
+// so it keeps a branch for each way that they could have come out, and the package has to agree
+// with one of those. Measuring a reachable qubit would agree with none.
+
+import qubits { Gate, Qubit, Ref, Report, Simulator }
+import random { Rng }
+import ../plain { Amplitude }
+
+const max_qubits = 7
+
+// What the roots or an object hold. The model numbers things in the order that they were made.
+data Holder<Q, R> { qubits: List<Q> = [], objects: List<R> = [] }
+data Node { holder: Holder<Qubit, Ref> = Holder<Qubit, Ref> {} }
+
+type Model {
+  limit: Int,
+  made: Int = 0,
+  groups: List<List<Int>> = [],
+  roots: Holder<Int, Int> = Holder<Int, Int> {},
+  objects: List<Holder<Int, Int>?> = [],
+  branches: List<List<Amplitude>> = [[plain.unit]],
+  totals: Report = Report {},
+}
+
+fn bytes_of(groups: [List<Int>]) -> Int { groups.sum(group => 16 << group.size) }
+
+fn Model.live(self) -> List<Int> { @groups.flatten() }
+
+fn Model.merged(self, operands: [Int]) -> List<List<Int>> {
+  touched = @groups.filter(group => group.any(qubit => operands.has(qubit)))
+  @groups.filter(group => not touched.has(group)) + [touched.flatten()]
+}
+
+fn Model.collect(edit self, operands: [Int]) {
+  var reached = copy @roots
+  for _ in 0..@objects.size {
+    for number, object in @objects {
+      if object is some(holder) and reached.objects.has(number) {
+        for qubit in holder.qubits { reached.qubits.push_unique(qubit) }
+        for next in holder.objects { reached.objects.push_unique(next) }
+      }
+    }
+  }
+
+  for number, edit object in @objects {
+    if object is not none and not reached.objects.has(number) {
+      object = none
+      @totals.freed_objects += 1
+    }
+  }
+
+  held = reached.qubits + operands
+  for group in @groups.take() {
+    kept = group.filter(qubit => held.has(qubit))
+    if kept.is_empty() {
+      @totals.dropped_groups += 1
+      @totals.dropped_qubits += group.size
+      continue
+    }
+
+    for qubit in group.filter(qubit => not held.has(qubit)) {
+      @branches = @collapsed(qubit, false) + @collapsed(qubit, true)
+      @totals.measured_qubits += 1
+    }
+
+    @groups.push(kept)
+  }
+
+  @totals.collections += 1
+}
+
+// Returns the branches in which a measurement could have this value, once it has.
+fn Model.collapsed(self, qubit: Int, value: Bool) -> List<List<Amplitude>> {
+  possible = @branches.filter(branch => plain.probability(branch, [(qubit, value)]) > 1e-20)
+  possible.map(branch => plain.collapsed(branch, qubit, value))
+}
+
+// These two return false if there's no room.
+fn Model.allocate(edit self) -> Bool {
+  if bytes_of(@groups) + 32 > @limit { @collect([]) }
+  if bytes_of(@groups) + 32 > @limit { return false }
+  @branches = @branches.map(branch => plain.joined(branch, [plain.unit, plain.nought]))
+  @groups.push([@made])
+  @made += 1
+  true
+}
+
+fn Model.controlled(edit self, gate: Gate, operands: [Int]) -> Bool {
+  if bytes_of(@merged(operands)) > @limit { @collect(operands) }
+  if bytes_of(@merged(operands)) > @limit { return false }
+  @groups = @merged(operands)
+  for edit branch in @branches { plain.apply(edit branch, gate, operands[1..], operands[0]) }
+  true
+}
+
+fn Model.measure(edit self, qubit: Int, value: Bool) {
+  @branches = @collapsed(qubit, value)
+  for edit group in @groups { group.retain(member => member != qubit) }
+  @groups = @groups.filter(group => not group.is_empty()) + [[qubit]]
+}
+
+// The package and the model side by side, with the handle for each of the model's numbers.
+type Trial { sim: Simulator<Node>, model: Model, handles: Holder<Qubit, Ref>, rng: Rng }
+
+fn Trial.real(self, holder: Holder<Int, Int>) -> Node {
+  held = holder.qubits.map(number => @handles.qubits[number])
+  Node { holder: Holder { qubits: held, objects: holder.objects.map(n => @handles.objects[n]) } }
+}
+
+fn Trial.step(edit self) {
+  roots = @real(@model.roots)
+  operands = @rng.sample(@model.live(), @rng.between(1, 3))
+  real_operands = operands.map(number => @handles.qubits[number])
+  match @rng.below(17) {
+    0..=2 if @model.made < max_qubits => @allocate(roots)
+    3..=9 if not operands.is_empty() => {
+      gate = plain.sample_gates[@rng.below(plain.sample_gates.size)]
+      has_room = @model.controlled(gate, operands)
+      if has_room {
+        @sim.controlled(gate, real_operands[1..], real_operands[0], roots)
+      } else {
+        expect @sim.controlled(
+          gate,
+          real_operands[1..],
+          real_operands[0],
+          roots,
+        ) fails :over_memory_limit(_)
+      }
+    }
+    10 if not operands.is_empty() => @model.measure(operands[0], @sim.measure(real_operands[0]))
+    11..=13 => @rewire(operands)
+    14 => {
+      @model.roots.qubits = @rng.sample(@model.roots.qubits, max(@model.roots.qubits.size - 1, 0))
+      @model.roots.objects = @rng.sample(@model.roots.objects, 1)
+    }
+    15 => {
+      @model.collect([])
+      @sim.collect(roots)
+    }
+    16 => if @rng.choice(@model.groups) is some(group) {
+      @model.roots.qubits.retain(number => not group.has(number))
+      @model.roots.objects.clear()
+    }
+    else => {}
+  }
+}
+
+// A new qubit is turned by a random angle, so that gates on it have something to entangle.
+fn Trial.allocate(edit self, roots: Node) {
+  if not @model.allocate() {
+    expect @sim.allocate(roots) fails :over_memory_limit(_)
+    return
+  }
+
+  qubit = @sim.allocate(roots)
+  number = @handles.qubits.size
+  @handles.qubits.push(qubit)
+  @model.roots.qubits.push(number)
+  gate = Gate.ry(0.5 + 2.0 * @rng.float())
+  @sim.apply(gate, qubit)
+  expect @model.controlled(gate, [number])
+}
+
+// Stores a new object or overwrites an old one. Its links may form cycles, or be stale.
+fn Trial.rewire(edit self, held: [Int]) {
+  numbers = List.filled_by(@handles.objects.size, number => number)
+  holder = Holder { qubits: copy held.first_items(1), objects: @rng.sample(numbers, 2) }
+  node = @real(holder)
+  number = @rng.below(numbers.size + 1)
+  if number == numbers.size {
+    @handles.objects.push(@sim.store(node))
+    @model.objects.push(holder)
+    @model.roots.objects.push(number)
+  } else if edit @sim.object(@handles.objects[number]) is some(object) {
+    object = node
+    @model.objects[number] = holder
+  }
+}
+
+fn Trial.compare(edit self) {
+  expect @sim.totals == @model.totals and @sim.group_count() == @model.groups.size
+  expect @sim.bytes_used() == bytes_of(@model.groups) and @sim.bytes_used() <= @model.limit
+  for number, qubit in @handles.qubits { expect @sim.has(qubit) == @model.live().has(number) }
+  for number, ref in @handles.objects {
+    expect (@sim.object(ref) is none) == (@model.objects[number] is none)
+  }
+
+  for group in @model.groups {
+    for number in group {
+      expect @sim.array_size(@handles.qubits[number]) == 1 << group.size
+    }
+  }
+
+  // Ask about each live qubit, and about a random outcome of them all.
+  everyone = @model.live().map(number => (number, @rng.chance(0.5)))
+  for outcome in everyone.chunks(1).list() + [everyone[..]] {
+    chance = @sim.joint_probability(outcome.map(((n, value)) => (@handles.qubits[n], value)))
+    @model.branches.retain(branch => plain.is_close(plain.probability(branch, outcome), chance))
+  }
+
+  expect not @model.branches.is_empty()
+}
+
+fn run_trial(seed: Int, limit: Size) -> Report {
+  var trial = Trial {
+    sim: Simulator<Node>.new(seed, limit),
+    model: Model { limit },
+    handles: Holder<Qubit, Ref> {},
+    rng: random.stream(seed, 99),
+  }
+
+  for _ in 0..60 {
+    trial.step()
+    trial.compare()
+  }
+
+  trial.sim.totals
+}
+
+test "a random program agrees with the model" (seed: Int, limit: u8) {
+  set_time_limit(120s)
+  _ = run_trial(seed, 4 * Int(limit))
+}
+
+test "programs under a tight limit agree with the model, and reach every kind of removal" {
+  set_time_limit(120s)
+  reports = List.filled_by(100, seed => run_trial(seed, 128 << (seed % 4)))
+  expect reports.sum(report => report.measured_qubits) >= 50
+  expect reports.sum(report => report.dropped_qubits - report.dropped_groups) >= 10
+  expect reports.sum(report => report.freed_objects) >= 50
+}
+
+// Entangles three qubits with three temporaries, collecting after each if `collects`, and carries
+// on with gates that would show any harm to their phases. Returns the chance of each outcome.
+fn final_chances(seed: Int, collects: Bool) -> List<F64> {
+  var sim = Simulator.new(seed, 1 << 20)
+  kept = List.filled_by(3, _ => sim.allocate(()))
+  for k, qubit in kept {
+    sim.apply(:ry(0.9 + 0.4 * F64(k)), qubit)
+    sim.cnot(qubit, kept[(k + 1) % 3], kept)
+    temporary = sim.allocate(kept)
+    sim.controlled(:rx(1.0 + F64(k)), [qubit], temporary, kept)
+    if collects { sim.collect(kept) }
+    sim.apply(:t, qubit)
+    sim.apply(:h, qubit)
+  }
+
+  List.filled_by(8, bits => {
+    sim.joint_probability(List.filled_by(3, k => (kept[k], plain.is_set(bits, k))))
+  })
+}
+
+test "over many seeds, survivors have the chances that they'd have with no collector" {
+  set_time_limit(120s)
+  runs = List.filled_by(4000, seed => final_chances(seed, true))
+  for bits, expected in final_chances(0, false) {
+    mean = runs.sum(run => run[bits]) / 4000.0
+    variance = runs.sum(run => (run[bits] - mean).powi(2)) / 4000.0
+    expect variance > 1e-4  // Otherwise the hidden outcomes would make no difference here.
+    expect (mean - expected).abs() < 4.0 * (variance / 4000.0).sqrt()
+  }
+}
+
+test "the same seed gives the same hidden outcomes" (seed: Int) {
+  expect final_chances(seed, true) == final_chances(seed, true)
+}
