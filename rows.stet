@@ -43,7 +43,7 @@ inline fn combine(factors: [Factor; 2], first: Row, second: Row) -> Row {
 // the carry pass over them.
 inline fn next_index(at: Int, fixed: Int) -> Int { (((at | fixed) + 1) & ~fixed) | (at & fixed) }
 
-pub simd fn scale(edit rows: [Row], mask: Size, take factor: Factor) {
+pub simd fn scale(edit rows: [Row], mask: Size, factor: Factor) {
   var at: Int = mask
   for _ in 0..rows.size >> mask.count_ones() {
     rows[at] = times(factor, rows[at])
@@ -53,7 +53,7 @@ pub simd fn scale(edit rows: [Row], mask: Size, take factor: Factor) {
 
 // Mixes the two lanes of each row. The first factor is for a lane itself, and the second for its
 // neighbor.
-pub simd fn mix_lanes(edit rows: [Row], mask: Size, take factors: [Factor; 2]) {
+pub simd fn mix_lanes(edit rows: [Row], mask: Size, factors: [Factor; 2]) {
   var at: Int = mask
   for _ in 0..rows.size >> mask.count_ones() {
     row = rows[at]
@@ -65,7 +65,7 @@ pub simd fn mix_lanes(edit rows: [Row], mask: Size, take factors: [Factor; 2]) {
 }
 
 // Mixes each two rows whose indexes differ only in the one bit of `stride`.
-pub simd fn mix_rows(edit rows: [Row], stride: Size, mask: Size, take mixer: Mixer) {
+pub simd fn mix_rows(edit rows: [Row], stride: Size, mask: Size, mixer: Mixer) {
   fixed = mask | stride
   var at: Int = mask
   for _ in 0..rows.size >> fixed.count_ones() {
@@ -78,7 +78,7 @@ pub simd fn mix_rows(edit rows: [Row], stride: Size, mask: Size, take mixer: Mix
 }
 
 // Mixes each row of one page with the same row of another.
-pub simd fn mix_pages(edit lows: [Row], edit highs: [Row], mask: Size, take mixer: Mixer) {
+pub simd fn mix_pages(edit lows: [Row], edit highs: [Row], mask: Size, mixer: Mixer) {
   require lows.size == highs.size
 
   var at: Int = mask
@@ -92,7 +92,7 @@ pub simd fn mix_pages(edit lows: [Row], edit highs: [Row], mask: Size, take mixe
 }
 
 // Appends each row, multiplied by the factor.
-pub simd fn push_scaled(edit out: List<Row>, rows: [Row], take factor: Factor) {
+pub simd fn push_scaled(edit out: List<Row>, rows: [Row], factor: Factor) {
   for row in rows { out.push(times(factor, row)) }
 }
 
