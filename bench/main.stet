@@ -1,0 +1,114 @@
+// Times the simulator on one group that fills its memory limit, and then on many small groups.
+//
+// Its argument is the large group's number of qubits. Times go to standard error. Standard output
+// has only results, which are the same on every run.
+
+import qubits { Qubit, Ref, Simulator, both }
+
+const small_jobs = 1_000_000
+
+data Node { qubit: Qubit, next: Ref? }
+
+fn main() -> u8 {
+  [argument] = Env.args() else return usage()
+  count = argument.to_int() else return usage()
+  if not 16 <= count <= 40 { return usage() }
+  large_group(count)
+  round_trip(count)
+  small_groups()
+  0
+}
+
+fn usage() -> u8 {
+  Log.line("usage: bench QUBITS, from 16 to 40")
+  2
+}
+
+fn timed<E>(label: LogLine, work: fn() fails E) fails E {
+  start = Clock.monotonic()
+  work()
+  Log.line("{label}: {Clock.monotonic() - start}")
+}
+
+// Adds a qubit to the first one's group, with a value that depends on that one's.
+fn grow(edit sim: Simulator, edit held: List<Qubit>) {
+  held.push(sim.allocate(held))
+  sim.controlled(:ry(F64(held.size)), [held[0]], held[held.size - 1], held)
+}
+
+fn large_group(count: Int) {
+  // There's room for the group, and for one qubit that's about to join it.
+  var sim = Simulator.new(1, (16 << count) + 32)
+  var held: List<Qubit> = [sim.allocate(())]
+  sim.apply(:h, held[0])
+  timed("build the group", () => {
+    for _ in 1..count { grow(edit sim, edit held) }
+  })
+
+  for bit in [0, 1, 8, count - 1] {
+    timed("h on bit {bit}", () => sim.apply(:h, held[bit]))
+    timed("t on bit {bit}", () => sim.apply(:t, held[bit]))
+    timed("cnot from bit {bit}", () => sim.cnot(held[bit], held[5], held))
+  }
+
+  for bit in [count - 1, 8, 1, 0] {
+    held.remove(bit)
+    timed("collect bit {bit}", () => sim.collect(held))
+    timed("merge a new qubit", () => grow(edit sim, edit held))
+  }
+
+  timed("abandon a qubit and merge another, 10 times", () => {
+    for round in 0..10 {
+      held.remove(1 + round)
+      grow(edit sim, edit held)
+    }
+  })
+
+  chance = sim.probability(held[count - 1])
+  Console.print("{sim.totals.measured_qubits} measured, {sim.bytes_used()} bytes")
+  Console.print("the newest qubit's chance is {chance}")
+  timed("drop the group", () => sim.collect(()))
+}
+
+// Entangles every other qubit of one group, and abandons the rest, which sit between them. Undoing
+// the gates gives all zeros only if no amplitude was misplaced and no survivor was measured.
+fn round_trip(count: Int) {
+  var sim = Simulator.new(1, 16 << count)
+  all = List.filled_by(count, _ => sim.allocate(()))
+  for k, qubit in all { sim.apply(:rx(F64(k + 1)), qubit) }
+  sim.controlled(:phase(0.0), all[1..], all[0], all)
+
+  kept = List.filled_by(count / 2, k => all[2 * k + 1])
+  for k in 1..kept.size { sim.controlled(:ry(F64(k)), [kept[k - 1]], kept[k], all) }
+  timed("collect half of the qubits", () => sim.collect(kept))
+  for k in reverse 1..kept.size { sim.controlled(:ry(-F64(k)), [kept[k - 1]], kept[k], kept) }
+  for k, qubit in kept { sim.apply(:rx(-F64(2 * k + 2)), qubit) }
+  fidelity = sim.joint_probability(kept.map(qubit => (qubit, false)))
+  Console.print("fidelity {fidelity.to_fixed(12)} in {sim.bytes_used()} bytes")
+}
+
+fn small_groups() {
+  var sim = Simulator<Node>.new(1, 64 * small_jobs)
+  var head: Ref? = none
+  timed("make a million pairs, and a list that holds half of each", () => {
+    for _ in 0..small_jobs {
+      qubit = sim.allocate(head)
+      sim.apply(:h, qubit)
+      sim.cnot(qubit, sim.allocate(both(head, qubit)), head)
+      head = sim.store(Node { qubit, next: head })
+    }
+  })
+
+  timed("collect the other halves", () => sim.collect(head))
+  Console.print("{sim.totals.measured_qubits} measured, {sim.bytes_used()} bytes")
+  timed("drop them all", () => sim.collect(()))
+
+  pair = [sim.allocate(()), sim.allocate(())]
+  timed("a million h gates on a pair", () => {
+    for _ in 0..small_jobs { sim.apply(:h, pair[0]) }
+  })
+
+  timed("a million cnot gates on a pair", () => {
+    for _ in 0..small_jobs { sim.cnot(pair[0], pair[1], pair) }
+  })
+}
