@@ -25,9 +25,17 @@ pub fn Objects.get(self, ref: Ref) -> edit Object? { try @stored.get(ref) }
 // Follows references from the roots, and traces each object at most once. It keeps a list of those
 // that are waiting and doesn't recurse, so a chain of objects can be of any length.
 pub fn Objects.mark(self, roots: Holdings) -> Marks {
+  claim every path: List<Ref> {
+    if @is_path(roots, path) { result.covers(@holdings_at(roots, path)) }
+  }
+
   var held = Set.of(roots.qubits), unreached = Set.of(@stored.keys()), waiting = copy roots.refs
   while waiting.pop() is some(ref) {
     decreases (unreached.size, waiting.size)
+    invariant is_noted(roots, held, unreached, waiting)
+    invariant every seen, object in @stored {
+      unreached.has(seen) or is_noted(holdings_of(object), held, unreached, waiting)
+    }
 
     if not unreached.swap_remove(ref) { continue }
     found = holdings_of(@stored[ref])
@@ -35,9 +43,57 @@ pub fn Objects.mark(self, roots: Holdings) -> Marks {
     waiting.extend(found.refs)
   }
 
-  Marks { held, unreached }
+  marks = Marks { held, unreached }
+  prove every path: List<Ref> {
+    if @is_path(roots, path) { marks.covers(@holdings_at(roots, path)) }
+  } by {
+    closed_marks_cover_paths(self, roots, marks, path)
+  }
+
+  marks
 }
 
 pub fn Objects.free(edit self, unreached: Set<Ref>) {
   @stored.retain((ref, _) => not unreached.has(ref))
+}
+
+// Whether the roots hold the path's first reference, and each object on it holds the next.
+pub spec fn Objects.is_path(self, roots: Holdings, path: [Ref]) -> Bool {
+  (every ref in path { @stored.has(ref) })
+    and every k in 0..path.size { @holdings_at(roots, path[..k]).refs.has(path[k]) }
+}
+
+// What's held at the end of a path, which is by the roots themselves if it's empty.
+pub spec fn Objects.holdings_at(self, roots: Holdings, path: [Ref]) -> Holdings {
+  if path.last() is some(ref) and @stored.get(ref) is some(object) {
+    holdings_of(object)
+  } else {
+    roots
+  }
+}
+
+// Whether a collection with these marks keeps all that was found.
+pub spec fn Marks.covers(self, found: Holdings) -> Bool { is_noted(found, @held, @unreached, []) }
+
+spec fn is_noted(found: Holdings, held: Set<Qubit>, unreached: Set<Ref>, waiting: [Ref]) -> Bool {
+  (every qubit in found.qubits { held.has(qubit) })
+    and every ref in found.refs { not unreached.has(ref) or waiting.has(ref) }
+}
+
+proof fn closed_marks_cover_paths<Object: Traced + Owned>(
+  objects: Objects<Object>,
+  roots: Holdings,
+  marks: Marks,
+  path: [Ref],
+) {
+  require marks.covers(roots), objects.is_path(roots, path)
+  require every ref, object in objects.stored {
+    marks.unreached.has(ref) or marks.covers(holdings_of(object))
+  }
+
+  claim marks.covers(objects.holdings_at(roots, path))
+
+  if path.size > 0 {
+    closed_marks_cover_paths(objects, roots, marks, path[..path.size - 1])
+  }
 }
