@@ -8,6 +8,7 @@ import ./state { Bit, PageBits, State }
 
 // Qubits that have interacted. Member k is bit k of the state's indexes.
 type Group { members: List<Qubit>, state: State }
+  claim 1 <= @members.size <= 56 and @state.size == 1 << @members.size
 
 type GroupId = Size
 
@@ -21,18 +22,25 @@ pub type Register {
   // The total size of the groups' arrays.
   pub readonly amplitudes: Size = 0,
 }
+  claim @amplitudes == @groups.values().sum(group => group.state.size)
+
+  // Each live qubit is in exactly one place, and `homes` says which.
+  claim every qubit, id in @homes { @groups.has(id) and @groups[id].members.has(qubit) }
+  claim every id, group in @groups {
+    are_distinct(group.members) and every qubit in group.members { @homes.get(qubit) == id }
+  }
+  claim every id, _ in @groups { id < @next_group }
+  claim every qubit, _ in @homes { qubit.number < @next_qubit }
 
 fn Group.bit_of(self, qubit: Qubit) -> Bit {
   @members.find(qubit) else panic("a qubit is a member of its home group")
 }
 
-// Measures a member, and takes it out of the group.
-fn Group.remove(edit self, bit: Bit, edit rng: Rng) -> Bool {
-  @members.remove(bit)
-  @state.remove(bit, rng.float())
-}
+pub fn Register.new(page_bits: PageBits) -> Register {
+  claim result.amplitudes == 0
 
-pub fn Register.new(page_bits: PageBits) -> Register { Register { page_bits } }
+  Register { page_bits }
+}
 
 pub fn Register.has(self, qubit: Qubit) -> Bool { @homes.has(qubit) }
 
@@ -44,6 +52,10 @@ pub fn Register.group_count(self) -> Size { @groups.size }
 pub fn Register.array_size(self, qubit: Qubit) -> Size { @groups[@homes[qubit]].state.size }
 
 pub fn Register.allocate(edit self) -> Qubit {
+  claim not (old self).has(result) and @array_size(result) == 2
+  claim every other: Qubit { @has(other) == (other == result or (old self).has(other)) }
+  claim @amplitudes == old @amplitudes + 2
+
   qubit = Qubit { number: @next_qubit }
   @next_qubit += 1
   @add_alone(qubit, false)
@@ -51,27 +63,56 @@ pub fn Register.allocate(edit self) -> Qubit {
 }
 
 fn Register.add_alone(edit self, qubit: Qubit, value: Bool) {
+  proved require qubit.number < @next_qubit, not @has(qubit)
+
   @groups[@next_group] = Group { members: [qubit], state: State(value, @page_bits) }
   @homes[qubit] = @next_group
   @next_group += 1
   @amplitudes += 2
 }
 
-fn Register.take_group(edit self, id: GroupId) -> Group {
-  group = @groups.swap_remove(id) else panic("a qubit's home is a group")
+// Measures a member of a group that has others, and forgets it.
+fn Register.measure_out(edit self, id: GroupId, bit: Bit, edit rng: Rng) -> Bool {
+  spec before = old @groups[id]
+  claim @groups.has(id) and 2 * @groups[id].state.size == before.state.size
+  claim @groups[id].members == before.members[..bit] + before.members[bit + 1..]
+  claim @amplitudes == old @amplitudes - @groups[id].state.size
+  claim every qubit: Qubit {
+    @has(qubit) == ((old self).has(qubit) and qubit != before.members[bit])
+  }
+
+  claim @keeps_groups_apart_from(old self, id)
+
+  edit group = @groups[id]
+  outcome = group.state.remove(bit, rng.float())
+  _ = @homes.swap_remove(group.members.remove(bit))
   @amplitudes -= group.state.size
-  group
+  outcome
+}
+
+pub fn Register.are_together(self, qubits: [Qubit]) -> Bool {
+  qubits.all(qubit => @homes[qubit] == @homes[qubits[0]])
+}
+
+// Returns the groups that these qubits are in, with the largest first.
+fn Register.groups_of(self, qubits: [Qubit]) -> List<GroupId> {
+  claim are_distinct(result) and every id in result { @groups.has(id) }
+
+  Set.of(qubits.map(qubit => @homes[qubit])).keys().sorted_by(id => -@groups[id].state.size)
 }
 
 // Returns what `amplitudes` would be if these qubits were all in one group, or none if that's too
 // large to count.
 pub fn Register.amplitudes_if_merged(self, qubits: [Qubit]) -> Int? {
-  var homes = List<GroupId>(), others: Int = @amplitudes, merged = 1
-  for qubit in qubits {
-    home = @homes[qubit]
-    if homes.has(home) { continue }
-    homes.push(home)
-    size = @groups[home].state.size
+  claim if result is some(total) { total == @total_if_merged(@groups_of(qubits)) }
+
+  ids = @groups_of(qubits)
+  var others: Int = @amplitudes, merged = 1
+  for k, id in ids {
+    invariant merged == @product_of_sizes(ids[..k])
+      and others == @amplitudes - @sum_of_sizes(ids[..k])
+
+    size = @groups[id].state.size
     others -= size
     merged = try merged.checked_mul(size)
   }
@@ -79,28 +120,64 @@ pub fn Register.amplitudes_if_merged(self, qubits: [Qubit]) -> Int? {
   others.checked_add(merged)
 }
 
-// Puts two qubits in the same group. The smaller array is joined to the larger one.
-pub fn Register.merge(edit self, first: Qubit, second: Qubit) {
-  if @homes[first] == @homes[second] { return }
-  (large, small) = if @array_size(first) >= @array_size(second) {
-    (first, second)
-  } else {
-    (second, first)
+// Puts the qubits in one group. The largest array grows in place, and the others are joined to it.
+pub fn Register.merge(edit self, qubits: [Qubit]) {
+  claim if (old self).amplitudes_if_merged(qubits) is some(total) { @amplitudes == total }
+  claim every qubit: Qubit { @has(qubit) == (old self).has(qubit) }
+
+  spec before = self
+  ids = @groups_of(qubits)
+  home = ids[0]
+  for k in 1..ids.size {
+    invariant @groups.has(home) and @groups[home].state.size == before.product_of_sizes(ids[..k])
+    invariant @amplitudes == before.total_if_merged(ids[..k])
+    invariant every later in k..ids.size {
+      identical(@groups.get(ids[later]), before.groups.get(ids[later]))
+    }
+
+    invariant every qubit: Qubit { @has(qubit) == before.has(qubit) }
+
+    @absorb(home, ids[k])
+  }
+}
+
+fn Register.absorb(edit self, home: GroupId, id: GroupId) {
+  require home != id
+  spec large = old @groups[home].state.size
+  spec small = old @groups[id].state.size
+  claim @groups.has(home) and @groups[home].state.size == large * small
+  claim @amplitudes == old @amplitudes - large - small + large * small
+  claim every other: GroupId {
+    other == home or other == id or identical(@groups.get(other), (old @groups).get(other))
   }
 
-  home = @homes[large]
-  joining = @take_group(@homes[small])
-  for qubit in joining.members { @homes[qubit] = home }
+  claim every qubit: Qubit { @has(qubit) == (old self).has(qubit) }
+
+  joining = @groups.swap_remove(id) else panic("a qubit's home is a group")
+  @amplitudes -= joining.state.size
+  prove @amplitudes == @groups.values().sum(each_group => each_group.state.size)
 
   edit group = @groups[home]
   @amplitudes -= group.state.size
   group.state.join(joining.state)
   group.members.extend(joining.members)
   @amplitudes += group.state.size
+  prove @amplitudes == @groups.values().sum(each_group => each_group.state.size)
+
+  for k, qubit in joining.members {
+    invariant every other: Qubit {
+      @homes.get(other)
+        == if joining.members[..k].has(other) { some(home) } else { (old @homes).get(other) }
+    }
+
+    @homes[qubit] = home
+  }
 }
 
 // The controls have to be in the target's group already.
 pub fn Register.apply(edit self, matrix: Matrix, controls: [Qubit], target: Qubit) {
+  claim @amplitudes == old @amplitudes and identical(@homes, old @homes)
+
   edit group = @groups[@homes[target]]
   var mask = 0
   for control in controls { mask |= 1 << group.bit_of(control) }
@@ -109,6 +186,9 @@ pub fn Register.apply(edit self, matrix: Matrix, controls: [Qubit], target: Qubi
 
 // A qubit that has been measured is no longer entangled, so it moves to an array of its own.
 pub fn Register.measure(edit self, qubit: Qubit, edit rng: Rng) -> Bool {
+  claim @amplitudes <= old @amplitudes
+  claim every other: Qubit { @has(other) == (old self).has(other) }
+
   home = @homes[qubit]
   edit group = @groups[home]
   if group.members.size == 1 {
@@ -117,8 +197,7 @@ pub fn Register.measure(edit self, qubit: Qubit, edit rng: Rng) -> Bool {
     return outcome
   }
 
-  outcome = group.remove(group.bit_of(qubit), edit rng)
-  @amplitudes -= group.state.size
+  outcome = @measure_out(home, group.bit_of(qubit), edit rng)
   @add_alone(qubit, outcome)
   outcome
 }
@@ -153,9 +232,34 @@ pub data Swept {
 
 // Removes every qubit that isn't held.
 pub fn Register.sweep(edit self, held: Set<Qubit>, edit rng: Rng) -> Swept {
+  claim every qubit: Qubit { @has(qubit) == ((old self).has(qubit) and held.has(qubit)) }
+  claim @amplitudes <= old @amplitudes
+
+  // A qubit is only measured if it isn't held, and another in its group is.
+  claim before Register.measure_out(register, id, bit, _) {
+    register.groups.get(id) is some(group)
+      and bit < group.members.size
+      and not held.has(group.members[bit])
+      and group.is_in_use(held)
+  }
+
+  claim never uses State.remove except [Register.measure_out]
+
+  spec before = self
+  ids = @groups.keys()
   var swept = Swept {}
-  for id in @groups.keys() {
-    if @groups[id].members.any(qubit => held.has(qubit)) {
+  for k, id in ids {
+    invariant every later in k..ids.size {
+      identical(@groups.get(ids[later]), before.groups.get(ids[later]))
+    }
+
+    invariant every qubit: Qubit {
+      @has(qubit) == (before.has(qubit) and (held.has(qubit) or ids[k..].has(before.homes[qubit])))
+    }
+
+    invariant @amplitudes <= before.amplitudes
+
+    if @groups[id].is_in_use(held) {
       swept.measured_qubits += @measure_unheld(id, held, edit rng)
     } else {
       swept.dropped_qubits += @drop_group(id)
@@ -166,25 +270,75 @@ pub fn Register.sweep(edit self, held: Set<Qubit>, edit rng: Rng) -> Swept {
   swept
 }
 
+fn Group.is_in_use(self, held: Set<Qubit>) -> Bool { @members.any(qubit => held.has(qubit)) }
+
 // Nothing else is entangled with a whole group, so no outcome of measuring it could matter.
 fn Register.drop_group(edit self, id: GroupId) -> Size {
-  group = @take_group(id)
+  claim every qubit: Qubit {
+    @has(qubit) == ((old self).has(qubit) and (old @homes)[qubit] != id)
+  }
+
+  claim @amplitudes <= old @amplitudes and @keeps_groups_apart_from(old self, id)
+
+  group = @groups.swap_remove(id) else panic("a qubit's home is a group")
   for qubit in group.members { _ = @homes.swap_remove(qubit) }
+  @amplitudes -= group.state.size
   group.members.size
 }
 
 // Returns how many were measured. It starts at the highest bit, which is the cheapest to remove,
 // and so that the bits that are still to be visited don't move.
 fn Register.measure_unheld(edit self, id: GroupId, held: Set<Qubit>, edit rng: Rng) -> Size {
-  edit group = @groups[id]
-  count = group.members.size
-  for bit in reverse 0..count {
-    qubit = group.members[bit]
-    if held.has(qubit) { continue }
-    _ = group.remove(bit, edit rng)
-    _ = @homes.swap_remove(qubit)
-    @amplitudes -= group.state.size
+  proved require @groups.has(id) and @groups[id].is_in_use(held)
+  claim every qubit: Qubit {
+    @has(qubit) == ((old self).has(qubit) and (held.has(qubit) or (old @homes)[qubit] != id))
   }
 
-  count - group.members.size
+  claim @amplitudes <= old @amplitudes and @keeps_groups_apart_from(old self, id)
+
+  spec before = self
+  spec members = @groups[id].members
+  count = @groups[id].members.size
+  for bit in reverse 0..count {
+    invariant @groups.has(id) and @groups[id].is_in_use(held)
+    invariant bit <= @groups[id].members.size and @groups[id].members[..bit] == members[..bit]
+    invariant every qubit: Qubit {
+      @has(qubit) == (before.has(qubit) and (held.has(qubit) or not members[bit..].has(qubit)))
+    }
+
+    invariant @amplitudes <= before.amplitudes and @keeps_groups_apart_from(before, id)
+
+    if not held.has(@groups[id].members[bit]) { _ = @measure_out(id, bit, edit rng) }
+  }
+
+  count - @groups[id].members.size
+}
+
+// The rest is only for the claims.
+
+spec fn are_distinct<T: Exact + Equal>(items: [T]) -> Bool {
+  every i in 0..items.size {
+    every j in 0..i { items[i] != items[j] }
+  }
+}
+
+spec fn Register.keeps_groups_apart_from(self, before: Register, id: GroupId) -> Bool {
+  every other: GroupId {
+    other == id or identical(@groups.get(other), before.groups.get(other))
+  }
+}
+
+spec fn Register.size_of(self, id: GroupId) -> Int {
+  if @groups.get(id) is some(group) { group.state.size } else { 0 }
+}
+
+spec fn Register.sum_of_sizes(self, ids: [GroupId]) -> Int { ids.sum(id => @size_of(id)) }
+
+spec fn Register.product_of_sizes(self, ids: [GroupId]) -> Int {
+  last = ids.last() else return 1
+  @product_of_sizes(ids[..ids.size - 1]) * @size_of(last)
+}
+
+spec fn Register.total_if_merged(self, ids: [GroupId]) -> Int {
+  @amplitudes - @sum_of_sizes(ids) + @product_of_sizes(ids)
 }

@@ -2,7 +2,7 @@ import ./gates { Gate }
 import ./plain { is_close }
 
 fn Register.cnot(edit self, control: Qubit, target: Qubit) {
-  @merge(control, target)
+  @merge([target, control])
   @apply(Gate.x.matrix(), [control], target)
 }
 
@@ -29,7 +29,7 @@ test "a merge keeps each qubit's state, whichever group is the larger" {
   control = register.entangled(each(1, 3))[0]
   pair = [register.allocate(), register.allocate()]
   register.apply(Gate.x.matrix(), [], pair[1])
-  register.merge(pair[0], pair[1])
+  register.merge(pair)
   register.cnot(control, pair[0])
   expect register.group_count() == 1 and register.amplitudes == 1 << register.qubit_count()
   expect is_close(register.probability([(control, true), (pair[0], true), (pair[1], true)]), 0.5)

@@ -129,13 +129,17 @@ pub fn Simulator.controlled(
   if not gate.has_finite_angle() { fail :angle_not_finite }
   operands = controls + [target]
   @check_operands(operands)
+  if not @register.are_together(operands) { @merge(operands, roots) }
+  @register.apply(gate.matrix(), controls, target)
+}
+
+fn Simulator.merge(edit self, operands: [Qubit], roots: any Traced) fails Error {
   if not @can_merge(operands) {
     @collect(both(roots, operands))
     if not @can_merge(operands) { fail :over_memory_limit(@memory_limit) }
   }
 
-  for control in controls { @register.merge(target, control) }
-  @register.apply(gate.matrix(), controls, target)
+  @register.merge(operands)
 }
 
 // Flips the target wherever the control is 1. It may collect, as `controlled` does.

@@ -29,6 +29,8 @@ type Place { lane: Bool, row: Size, page: Size }
 
 // Returns the state of one qubit that's certain to be 0 or 1.
 pub fn State.new(value: Bool, page_bits: PageBits) -> State {
+  claim result.size == 2
+
   row = if value { [0.0, 0.0, 1.0, 0.0] } else { [1.0, 0.0, 0.0, 0.0] }
   State { size: 2, page_bits, pages: [[row]] }
 }
@@ -44,6 +46,7 @@ fn has_all(index: Int, mask: Size) -> Bool { (index & mask) == mask }
 // Applies a matrix to the target bit, wherever every bit in the mask `controls` is 1.
 pub fn State.apply(edit self, matrix: Matrix, target: Bit, controls: Size) {
   require (1 << target) < @size, controls < @size, (controls & (1 << target)) == 0
+  claim @size == old @size
 
   stride = 1 << target
   if matrix[0] == [one, zero] and matrix[1][0] == zero {
@@ -104,6 +107,7 @@ fn mixer_for(matrix: Matrix, controls: Place) -> Mixer {
 // Adds another group's qubits as the high bits. It's cheapest if the other is the smaller one.
 pub fn State.join(edit self, other: State) {
   require @page_bits == other.page_bits
+  claim @size == old @size * other.size
 
   if @size >= @page_size() { @join_in_place(other) } else { @join_short_page(other) }
   @size *= other.size
@@ -193,6 +197,7 @@ pub fn State.probability(self, mask: Size, value: Size) -> F64 { @weigh(mask, va
 // 1 if `draw`, which should be uniform from 0 up to but not including 1, is below the chance of 1.
 pub fn State.remove(edit self, bit: Bit, draw: F64) -> Bool {
   require (1 << bit) < @size, @size >= 4
+  claim @size == old @size / 2
 
   weights = @weigh(1 << bit, 1 << bit)
   outcome = draw < weights.share()
