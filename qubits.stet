@@ -11,7 +11,7 @@ import ./gates
 import ./groups { Register }
 import ./handles
 import ./objects { Objects }
-import ./state { default_page_bits }
+import ./state { State, default_page_bits }
 import ./tracing { holdings_of }
 
 pub type Gate = gates.Gate
@@ -85,6 +85,12 @@ pub type Simulator<Object: Traced + Owned = ()> {
   // All the collections so far.
   pub readonly totals: Report,
 }
+  claim @register.amplitudes * bytes_per_amplitude <= @memory_limit
+
+  // Only these calls collect, and no other can lose a qubit.
+  claim every pub method except [allocate, controlled, cnot, collect, object] {
+    every qubit: Qubit { @has(qubit) == (old self).has(qubit) }
+  }
 
 // The seed decides every measurement, both the program's and the collector's. The limit is on the
 // bytes of all the arrays together, and a group of n qubits takes 16 * 2^n of them.
@@ -102,6 +108,12 @@ pub fn Simulator.new(seed: Int, memory_limit: Size) -> Simulator<Object> {
 // Returns a new qubit, which is 0 and has an array of its own. It collects first if there's no
 // room.
 pub fn Simulator.allocate(edit self, roots: any Traced) -> Qubit fails Error {
+  claim @keeps_reachable(old self, holdings_of(roots), [])
+  claim if succeeds { @register.array_size(result) == 2 }
+  claim if fails {
+    @has_collected_since(old self) and @bytes_used() + 32 > @memory_limit
+  }
+
   if not @fits(@register.amplitudes + 2) {
     @collect(roots)
     if not @fits(@register.amplitudes + 2) { fail :over_memory_limit(@memory_limit) }
@@ -126,6 +138,8 @@ pub fn Simulator.controlled(
   target: Qubit,
   roots: any Traced,
 ) fails Error {
+  claim @keeps_reachable(old self, holdings_of(roots), controls + [target])
+
   if not gate.has_finite_angle() { fail :angle_not_finite }
   operands = controls + [target]
   @check_operands(operands)
@@ -134,8 +148,12 @@ pub fn Simulator.controlled(
 }
 
 fn Simulator.merge(edit self, operands: [Qubit], roots: any Traced) fails Error {
+  claim @keeps_reachable(old self, holdings_of(roots), operands)
+  claim if (old self).can_merge(operands) { succeeds and identical(@totals, old @totals) }
+  claim if fails { @has_collected_since(old self) and not @can_merge(operands) }
+
   if not @can_merge(operands) {
-    @collect(both(roots, operands))
+    _ = @collect_keeping(holdings_of(roots), operands)
     if not @can_merge(operands) { fail :over_memory_limit(@memory_limit) }
   }
 
@@ -144,6 +162,8 @@ fn Simulator.merge(edit self, operands: [Qubit], roots: any Traced) fails Error 
 
 // Flips the target wherever the control is 1. It may collect, as `controlled` does.
 pub fn Simulator.cnot(edit self, control: Qubit, target: Qubit, roots: any Traced) fails Error {
+  claim @keeps_reachable(old self, holdings_of(roots), [control, target])
+
   @controlled(:x, [control], target, roots)
 }
 
@@ -175,7 +195,21 @@ pub fn Simulator.object(self, ref: Ref) -> edit Object? { try @objects.get(ref) 
 
 // Removes every qubit and object that the roots don't lead to.
 pub fn Simulator.collect(edit self, roots: any Traced) -> ignorable Report {
-  marks = @objects.mark(holdings_of(roots))
+  claim @keeps_reachable(old self, holdings_of(roots), [])
+
+  @collect_keeping(holdings_of(roots), [])
+}
+
+fn Simulator.collect_keeping(edit self, roots: Holdings, operands: [Qubit]) -> Report {
+  claim @keeps_reachable(old self, roots, operands)
+  claim @totals.collections == old @totals.collections + 1
+
+  // The sweep is the only way that it measures, and a sweep removes each qubit that it measures.
+  claim never uses Register.measure
+  claim never uses State.remove except [Register.sweep]
+
+  var marks = @objects.mark(roots)
+  marks.held.extend(operands)
   @objects.free(marks.unreached)
   swept = @register.sweep(marks.held, edit @hidden_draws)
   report = Report {
@@ -225,4 +259,27 @@ fn Simulator.check_operands(self, operands: [Qubit]) fails Error {
     @check_live(qubit)
     if not seen.add(qubit) { fail :repeated(qubit) }
   }
+}
+
+// Whether the roots hold this qubit, directly or through any chain of objects.
+spec fn Simulator.reaches(self, roots: Holdings, qubit: Qubit) -> Bool {
+  any path: List<Ref> {
+    @objects.is_path(roots, path) and @objects.holdings_at(roots, path).qubits.has(qubit)
+  }
+}
+
+// Whether each qubit that was live and reachable before a call is still live after it.
+spec fn Simulator.keeps_reachable(
+  self,
+  before: Simulator<Object>,
+  roots: Holdings,
+  operands: [Qubit],
+) -> Bool {
+  every qubit: Qubit {
+    if before.has(qubit) and (operands.has(qubit) or before.reaches(roots, qubit)) { @has(qubit) }
+  }
+}
+
+spec fn Simulator.has_collected_since(self, before: Simulator<Object>) -> Bool {
+  @totals.collections > before.totals.collections
 }
