@@ -135,8 +135,6 @@ pub fn Register.merge(edit self, qubits: [Qubit]) {
       identical(@groups.get(ids[later]), before.groups.get(ids[later]))
     }
 
-    invariant every qubit: Qubit { @has(qubit) == before.has(qubit) }
-
     @absorb(home, ids[k])
   }
 }
@@ -300,7 +298,6 @@ fn Register.measure_unheld(edit self, id: GroupId, held: Set<Qubit>, edit rng: R
   spec members = @groups[id].members
   count = @groups[id].members.size
   for bit in reverse 0..count {
-    invariant @groups.has(id) and @groups[id].is_in_use(held)
     invariant bit <= @groups[id].members.size and @groups[id].members[..bit] == members[..bit]
     invariant every qubit: Qubit {
       @has(qubit) == (before.has(qubit) and (held.has(qubit) or not members[bit..].has(qubit)))
