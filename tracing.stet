@@ -97,6 +97,14 @@ Map<K: Traced, V: Traced> is Traced {
 
 // These can't hold a handle. They're listed, and `trace` has no default, so that a type which can't
 // be searched is refused instead of being taken to hold nothing.
+every Decimal is Traced {
+  fn trace(self, edit _found: Holdings) {}
+}
+
+every Index is Traced {
+  fn trace(self, edit _found: Holdings) {}
+}
+
 Bool is Traced {
   fn trace(self, edit _found: Holdings) {}
 }
