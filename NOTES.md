@@ -13,3 +13,13 @@
 5. Qubits that have never interacted stay in separate arrays.
 6. The arrays stay within the memory limit, and a merge is only refused after a collection has failed to make room.
 7. The same seed and the same calls give the same results.
+
+## Other rules that a user would notice
+- `allocate` collects too, if the 32 bytes of a new qubit wouldn't fit. Nothing else collects by itself, and storing objects never does.
+- A call that's refused for memory has still collected. Any other refusal changes nothing.
+- A qubit that the program measures moves to an array of its own. Groups split in no other way, even if gates have disentangled them.
+- A controlled gate always merges its qubits' groups, even if a control is certain to be 0.
+- While a merge runs, it also holds the smaller arrays that it's joining. A merge or a removal may hold one extra page for each core.
+- A handle to something that has been collected is ignored in the roots, and never refers to anything again.
+- The collector and `measure` draw from separate streams of the seed.
+- Copying a simulator copies its arrays and its generators. Each copy has its own limit, and the handles made so far work in both.
