@@ -71,7 +71,7 @@ These are proved, for calls that return:
 Those proofs are about the sizes and the members that the simulator records. The rest is only tested:
 - The stored amplitudes have those sizes, and the gates, merges and measurements give the right ones. They're compared with a plain simulator, and the optimized code is run on 24 qubits.
 - Survivors keep their probabilities. Their density matrix, averaged exactly over both hidden outcomes, is unchanged to 10⁻¹², and their statistics over 4,000 seeds match a run with no collector.
-- A collection finds all that's unreachable, only groups that a gate touches are merged, and a call that would fit isn't refused. Random programs are compared with a model that keeps every qubit.
+- A collection removes every unreachable qubit and frees just the unreachable objects, only groups that a gate touches are merged, and a call that would fit isn't refused. Random programs are compared with a model that keeps every qubit.
 - A seed gives the same results on one core as on several.
 
 ## Speed and memory

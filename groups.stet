@@ -139,6 +139,7 @@ pub fn Register.merge(edit self, qubits: [Qubit]) {
   }
 }
 
+// Moves all of one group into another, as its high bits.
 fn Register.absorb(edit self, home: GroupId, id: GroupId) {
   require home != id
   spec large = old @groups[home].state.size

@@ -87,7 +87,7 @@ pub type Simulator<Object: Traced + Owned = ()> {
 }
   claim @register.amplitudes * bytes_per_amplitude <= @memory_limit
 
-  // Only these calls collect, and no other can lose a qubit.
+  // The first four may collect, and `object` only lends an object. No other call can lose a qubit.
   claim every pub method except [allocate, controlled, cnot, collect, object] {
     every qubit: Qubit { @has(qubit) == (old self).has(qubit) }
   }
@@ -147,6 +147,7 @@ pub fn Simulator.controlled(
   @register.apply(gate.matrix(), controls, target)
 }
 
+// Collects if the merge wouldn't fit, and only then, and refuses it if it still wouldn't.
 fn Simulator.merge(edit self, operands: [Qubit], roots: any Traced) fails Error {
   claim @keeps_reachable(old self, holdings_of(roots), operands)
   claim if (old self).can_merge(operands) { succeeds and identical(@totals, old @totals) }
