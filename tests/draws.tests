@@ -1,0 +1,106 @@
+// Tests how measurements come out: each has its true chance, depends on the seed, and has nothing
+// to do with any other. The seeds are fixed, so a test that passes once always will.
+
+import qubits { Simulator }
+
+const roomy = 1 << 20
+const runs = 2000
+
+// Whether this many ones in all the runs is within four standard deviations of what's expected.
+fn is_likely(ones: Int, chance: F64) -> Bool {
+  (F64(ones) - F64(runs) * chance).abs() <= 4.0 * (F64(runs) * chance * (1.0 - chance)).sqrt()
+}
+
+// A qubit that's alone and one that's in a group are measured by different code, and the collector
+// has a generator of its own.
+type Way = alone | in_group | hidden
+
+// Makes a qubit that has this chance of being 1, and returns how a measurement of it came out. A
+// hidden outcome shows in the partner that the qubit was entangled with.
+fn toss(edit sim: Simulator, way: Way, chance: F64) -> Bool {
+  coin = sim.allocate(())
+  sim.apply(:ry(2.0 * chance.sqrt().asin()), coin)
+  if way == :alone { return sim.measure(coin) }
+
+  partner = sim.allocate(coin)
+  sim.cnot(coin, partner, ())
+  if way == :in_group { return sim.measure(coin) }
+
+  expect sim.collect(partner).measured_qubits == 1
+  sim.probability(partner) > 0.5
+}
+
+test "over many seeds, a first measurement gives 1 with its chance" {
+  way = each(Way.all)
+  chance = each(0.0, 0.1, 0.5, 0.8, 1.0)
+  outcomes = List.filled_by(runs, seed => {
+    var sim = Simulator.new(seed, roomy)
+    toss(edit sim, way, chance)
+  })
+
+  expect is_likely(outcomes.count(outcome => outcome), chance)
+}
+
+test "within one run, repeated measurements give 1 with their chance" {
+  way = each(Way.all)
+  var sim = Simulator.new(1, roomy)
+  outcomes = List.filled_by(runs, _ => toss(edit sim, way, 0.3))
+  expect is_likely(outcomes.count(outcome => outcome), 0.3)
+}
+
+test "two fair measurements agree half of the time, whichever of them are hidden" {
+  (first, second) = (each(Way.all), each(Way.all))
+  agreements = List.filled_by(runs, seed => {
+    var sim = Simulator.new(seed, roomy)
+    toss(edit sim, first, 0.5) == toss(edit sim, second, 0.5)
+  })
+
+  expect is_likely(agreements.count(agrees => agrees), 0.5)
+}
+
+test "the qubits that one collection measures come out independently" {
+  shares_a_group = each(false, true)
+  agreements = List.filled_by(runs, seed => {
+    var sim = Simulator.new(seed, roomy)
+    kept = List.filled_by(2, _ => sim.allocate(()))
+    for qubit in kept {
+      sim.apply(:h, qubit)
+      sim.cnot(qubit, sim.allocate(()), ())
+    }
+
+    if shares_a_group { sim.controlled(:z, [kept[0]], kept[1], ()) }
+    expect sim.collect(kept).measured_qubits == 2
+    sim.measure(kept[0]) == sim.measure(kept[1])
+  })
+
+  expect is_likely(agreements.count(agrees => agrees), 0.5)
+}
+
+fn tosses(seed: Int, way: Way) -> List<Bool> {
+  var sim = Simulator.new(seed, roomy)
+  List.filled_by(48, _ => toss(edit sim, way, 0.5))
+}
+
+// Runs are averaged over seeds, so one seed's hidden draws mustn't be another's visible ones.
+test "no two seeds share their outcomes, whether hidden or visible" {
+  extremes = [1 << 32, 1 << 62, Int.min_value(), Int.max_value()]
+  var seen = Set<List<Bool>>()
+  for seed in List.filled_by(21, k => k - 10) + extremes {
+    expect seen.add(tosses(seed, :alone)) and seen.add(tosses(seed, :hidden))
+  }
+}
+
+test "the same seed gives the same outcomes" (seed: Int, way: Way) {
+  expect tosses(seed, way) == tosses(seed, way)
+}
+
+test "a copy of a simulator has its own arrays, and goes on as the original would" (way: Way) {
+  var original = Simulator.new(1, roomy)
+  qubit = original.allocate(())
+  var twin = copy original
+  twin.apply(:x, qubit)
+  expect original.probability(qubit) == 0.0 and twin.probability(qubit) == 1.0
+  for _ in 0..20 {
+    expect toss(edit original, way, 0.5) == toss(edit twin, way, 0.5)
+  }
+}
