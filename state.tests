@@ -1,4 +1,5 @@
 import random
+import sim
 import ./gates { Gate }
 import ./plain { Amplitude, are_close, is_close, is_set }
 
@@ -135,4 +136,39 @@ test "full-sized pages agree with the plain simulator" {
   state.apply(Gate.ry(0.3).matrix(), 14, 1 << 13)
   plain.apply(edit expected, :ry(0.3), [13], 14)
   expect state.pages.size == 2 and state.holds(expected)
+}
+
+// What a call may ask the heap for besides amplitudes, such as its lists of pages.
+const bookkeeping = 1024
+
+fn all_zero(qubits: Int) -> State {
+  var state = State(false, default_page_bits)
+  for _ in 1..qubits { state.join(State(false, default_page_bits)) }
+  state
+}
+
+// Room that's reserved and never written doesn't show in a process's peak memory, but it does here.
+test "a join reserves room for just the joined array, and reuses its full pages" {
+  var state = all_zero(each(1, 7, 13, 14, 15))
+  other = all_zero(each(1, 3))
+  reused = if state.size >= state.page_size() { state.size } else { 0 }
+  bytes = sim.bytes_allocated(() => state.join(other))
+  expect 0 <= bytes - 16 * (state.size - reused) <= bookkeeping
+}
+
+test "a removal reserves room for just the half that's kept, or none if that's whole pages" {
+  qubits = each(2, 8, 14, 15, 16)
+  bit = each(0, 1, qubits - 1)
+  var state = all_zero(qubits)
+  bytes = sim.bytes_allocated(() => { _ = state.remove(bit, 0.5) })
+  packed = if bit < default_page_bits { state.size } else { 0 }
+  expect 0 <= bytes - 16 * packed <= bookkeeping
+}
+
+test "a gate or a probability copies no page" {
+  var state = all_zero(15)
+  bit = each(0, 1, 14)
+  gate = each(Gate.h, Gate.t)
+  expect sim.bytes_allocated(() => state.apply(gate.matrix(), bit, 0)) <= bookkeeping
+  expect sim.bytes_allocated(() => { _ = state.probability(1 << bit, 0) }) <= bookkeeping
 }

@@ -1,0 +1,32 @@
+#!/bin/sh
+# Checks the memory that the optimized build really holds. The program fails if its peak is too far
+# over its limit, and what it prints shows that it did fill that limit.
+set -eu
+
+if [ ! -r /proc/self/status ]; then
+  echo "this system doesn't report a process's peak memory" > "$SKIP_FILE"
+  exit 0
+fi
+
+work=$(mktemp -d)
+trap 'rm -r "$work"' EXIT
+stet build bench/memory.stet -o "$work/memory"
+
+# Each thread has spare blocks of its own, so the number of cores is fixed.
+for cores in 1 4; do
+  STET_CORES=$cores "$work/memory" > "$work/steps"
+  diff - "$work/steps" <<END
+build one group: 256 MB in use
+remove bit 0: 128 MB in use
+build a second group in the half that it freed: 256 MB in use
+abandon that, and grow the first again: 256 MB in use
+remove bit 8: 128 MB in use
+build a second group in the half that it freed: 256 MB in use
+abandon that, and grow the first again: 256 MB in use
+remove bit 23: 128 MB in use
+build a second group in the half that it freed: 256 MB in use
+abandon that, and grow the first again: 256 MB in use
+measure a qubit: 128 MB in use
+abandon it all, and build groups that are smaller than a page: 256 MB in use
+END
+done
