@@ -49,7 +49,11 @@ pub fn Register.qubit_count(self) -> Size { @homes.size }
 pub fn Register.group_count(self) -> Size { @groups.size }
 
 // Returns the number of amplitudes in this qubit's array.
-pub fn Register.array_size(self, qubit: Qubit) -> Size { @groups[@homes[qubit]].state.size }
+pub fn Register.array_size(self, qubit: Qubit) -> Size {
+  claim result == @groups[@homes[qubit]].state.stored_count()
+
+  @groups[@homes[qubit]].state.size
+}
 
 pub fn Register.allocate(edit self) -> Qubit {
   claim not (old self).has(result) and @array_size(result) == 2
@@ -75,6 +79,7 @@ fn Register.add_alone(edit self, qubit: Qubit, value: Bool) {
 fn Register.measure_out(edit self, id: GroupId, bit: Bit, edit rng: Rng) -> Bool {
   spec before = old @groups[id]
   claim @groups.has(id) and 2 * @groups[id].state.size == before.state.size
+  claim 2 * @groups[id].state.stored_count() == before.state.stored_count()
   claim @groups[id].members == before.members[..bit] + before.members[bit + 1..]
   claim @amplitudes == old @amplitudes - @groups[id].state.size
   claim every qubit: Qubit {
@@ -324,6 +329,13 @@ spec fn Register.keeps_groups_apart_from(self, before: Register, id: GroupId) ->
   every other: GroupId {
     other == id or identical(@groups.get(other), before.groups.get(other))
   }
+}
+
+// Counts the amplitudes that are really stored, in all of the arrays.
+pub spec fn Register.stored_count(self) -> Int {
+  claim result == @amplitudes
+
+  @groups.values().sum(group => group.state.stored_count())
 }
 
 spec fn Register.size_of(self, id: GroupId) -> Int {

@@ -235,7 +235,11 @@ pub fn Simulator.array_size(self, qubit: Qubit) -> Size fails Error {
 }
 
 // Returns the size of all the arrays together.
-pub fn Simulator.bytes_used(self) -> Int { @register.amplitudes * bytes_per_amplitude }
+pub fn Simulator.bytes_used(self) -> Int {
+  claim result == 16 * @register.stored_count() and result <= @memory_limit
+
+  @register.amplitudes * bytes_per_amplitude
+}
 
 // These counts include what has been abandoned but not yet collected.
 pub fn Simulator.qubit_count(self) -> Size { @register.qubit_count() }

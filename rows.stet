@@ -93,11 +93,15 @@ pub simd fn mix_pages(edit lows: [Row], edit highs: [Row], mask: Size, mixer: Mi
 
 // Appends each row, multiplied by the factor.
 pub simd fn push_scaled(edit out: List<Row>, rows: [Row], factor: Factor) {
+  claim out.size == old out.size + rows.size
+
   for row in rows { out.push(times(factor, row)) }
 }
 
 // Appends the rows whose index has the one bit of `stride` equal to `value`, multiplied by `scale`.
 pub simd fn push_half(edit out: List<Row>, rows: [Row], stride: Size, value: Bool, scale: F64) {
+  claim out.size == old out.size + rows.size / 2
+
   var at = if value { stride } else { 0 }
   for _ in 0..rows.size / 2 {
     var row = rows[at]
@@ -110,6 +114,7 @@ pub simd fn push_half(edit out: List<Row>, rows: [Row], stride: Size, value: Boo
 // Appends just the odd or the even lane of each row, multiplied by `scale`.
 pub simd fn push_lane(edit out: List<Row>, rows: [Row], is_odd: Bool, scale: F64) {
   require rows.size % 2 == 0
+  claim out.size == old out.size + rows.size / 2
 
   re = if is_odd { 2 } else { 0 }
   for at in 0..rows.size / 2 {

@@ -4,6 +4,8 @@
 // The array is kept in pages of equal size. That lets it grow and shrink a page at a time, without
 // ever holding an old and a new copy at once, and lets the cores share a gate by pages.
 
+part proofs/state
+
 import parallel
 import ./complex { Complex, one, zero }
 import ./gates { Matrix }
@@ -23,6 +25,9 @@ type Page = List<Row>
 
 // `size` counts the amplitudes. An array that's smaller than a full page has one short page.
 pub type State { pub readonly size: Size, page_bits: PageBits, pages: List<Page> }
+  claim is_power_of_two(@size) and @size >= 2
+  claim every page in @pages { 2 * page.size == min(@size, 1 << @page_bits) }
+  claim @pages.size * min(@size, 1 << @page_bits) == @size
 
 // Some bits of an amplitude's index, divided by what they pick.
 type Place { lane: Bool, row: Size, page: Size }
@@ -110,12 +115,16 @@ pub fn State.join(edit self, other: State) {
   claim @size == old @size * other.size
 
   if @size >= @page_size() { @join_in_place(other) } else { @join_short_page(other) }
-  @size *= other.size
 }
 
 // The joined array is a copy of this one for each of the other's amplitudes, multiplied by it. The
 // pages that are here already become the first copy.
 fn State.join_in_place(edit self, other: State) {
+  proved require @size >= @page_size()
+  claim @size == old @size * other.size
+
+  proof product_is_power_of_two(@size, other.size)
+
   count = @pages.size
   added = parallel.filled_by(count * (other.size - 1), k => {
     var page = page_for(@page_size())
@@ -126,19 +135,31 @@ fn State.join_in_place(edit self, other: State) {
   first = other.factor(0)
   @pages.parallel_each((_, edit page) => rows.scale(edit page, 0, first))
   @pages.append(added)
+  @size *= other.size
 }
 
 // Here several copies fit in each page.
 fn State.join_short_page(edit self, other: State) {
+  proved require @size < @page_size()
+  claim @size == old @size * other.size
+
+  proof product_is_power_of_two(@size, other.size)
+  proof power_of_two_divides(@size, @page_size())
+  proof power_of_two_divides(min(other.size, @page_size() / @size), other.size)
+
   copies = min(other.size, @page_size() / @size)
   @pages = parallel.filled_by(other.size / copies, number => {
     var page = page_for(copies * @size)
     for k in 0..copies {
+      invariant 2 * page.size == k * @size
+
       rows.push_scaled(edit page, @pages[0], other.factor(number * copies + k))
     }
 
     page
   })
+
+  @size *= other.size
 }
 
 // Returns an empty page with room for just this many amplitudes.
@@ -198,36 +219,78 @@ pub fn State.probability(self, mask: Size, value: Size) -> F64 { @weigh(mask, va
 pub fn State.remove(edit self, bit: Bit, draw: F64) -> Bool {
   require (1 << bit) < @size, @size >= 4
   claim @size == old @size / 2
+  claim 2 * @stored_count() == (old self).stored_count()
+
+  proof page_count_is_power_of_two(self)
 
   weights = @weigh(1 << bit, 1 << bit)
   outcome = draw < weights.share()
   scale = 1.0 / (if outcome { weights.inside } else { weights.outside }).sqrt()
   stride = @place_of(1 << bit)
   if bit >= @page_bits {
-    @keep_pages(stride.page, outcome, scale)
+    keep_pages(edit @pages, stride.page, outcome, scale)
   } else {
-    @keep_half_of_each_page(stride, outcome, scale)
+    keep_half_of_each_page(edit @pages, min(@size / 2, @page_size()), stride, outcome, scale)
   }
 
-  @pages.retain(page => not page.is_empty())
   @size /= 2
   outcome
 }
 
-// Frees the pages that have the other outcome, and leaves empty ones in their place.
-fn State.keep_pages(edit self, stride: Size, outcome: Bool, scale: F64) {
+// Frees the pages that have the other outcome.
+fn keep_pages(edit pages: List<Page>, stride: Size, outcome: Bool, scale: F64) {
+  proved require is_power_of_two(stride) and is_power_of_two(pages.size) and stride < pages.size
+  proved require every page in pages { page.size == pages[0].size > 0 }
+  claim 2 * pages.size == old pages.size
+  claim every page in pages { page.size == (old pages)[0].size }
+
   factor = Factor(Complex { re: scale }, Complex { re: scale })
-  @pages.parallel_each((number, edit page) => {
+  spec before = pages
+  pages.parallel_each((number, edit page) => {
+    invariant pages.size == before.size
+    invariant every k in 0..pages.size {
+      pages[k].size == if k >= number or has_all(k, stride) == outcome { before[0].size } else { 0 }
+    }
+
     if has_all(number, stride) == outcome { rows.scale(edit page, 0, factor) } else { page = [] }
   })
+
+  proof half_are_left(pages, stride, outcome)
+
+  pages.retain(page => not page.is_empty())
 }
 
-// Packs what's kept of each two pages into the first, and leaves the second empty.
-fn State.keep_half_of_each_page(edit self, stride: Place, outcome: Bool, scale: F64) {
-  packed_size = min(@size / 2, @page_size())
-  @pages.parallel_chunks(2, (_, edit pair) => {
+// Packs what's kept of each two pages into one, which has `packed_size` amplitudes.
+fn keep_half_of_each_page(
+  edit pages: List<Page>,
+  packed_size: Size,
+  stride: Place,
+  outcome: Bool,
+  scale: F64,
+) {
+  proved require pages.size == 1 or pages.size % 2 == 0
+  proved require every page in pages {
+    page.size > 0 and page.size % 2 == 0 and min(pages.size, 2) * page.size == packed_size
+  }
+
+  claim pages.size == (old pages.size + 1) / 2
+  claim every page in pages { 2 * page.size == packed_size }
+
+  spec before = pages
+  pages.parallel_chunks(2, (start, edit pair) => {
+    invariant pages.size == before.size
+    invariant every k in 0..pages.size {
+      pages[k].size
+        == if k >= start { before[0].size } else if k % 2 == 0 { packed_size / 2 } else { 0 }
+    }
+
     var packed = page_for(packed_size)
-    for edit page in pair {
+    for at, edit page in pair {
+      invariant 2 * packed.size == at * before[0].size
+      invariant every k in 0..pair.size {
+        pair[k].size == if k < at { 0 } else { before[0].size }
+      }
+
       if stride.lane {
         rows.push_lane(edit packed, page, outcome, scale)
       } else {
@@ -239,4 +302,24 @@ fn State.keep_half_of_each_page(edit self, stride: Place, outcome: Bool, scale: 
 
     pair[0] = packed
   })
+
+  proof every_other_is_left(pages)
+
+  pages.retain(page => not page.is_empty())
+}
+
+// The rest is only for the claims.
+
+// Counts the amplitudes that are really in the pages.
+pub spec fn State.stored_count(self) -> Int {
+  spec per_page = min(@size, 1 << @page_bits)
+  claim result == @size by {
+    sum_bounds(@pages, page => 2 * page.size, per_page, per_page)
+  }
+
+  @pages.sum(page => 2 * page.size)
+}
+
+spec fn is_power_of_two(n: Int) -> Bool {
+  any bits in 0..=56 { n == 1 << bits }
 }
