@@ -1,6 +1,8 @@
 // A heap for the objects that a program shares or links in cycles, which plain values can't do, and
 // the search that finds what's reachable through them.
 
+part proofs/objects
+
 import ./handles { Qubit, Ref }
 import ./tracing { Holdings, Traced, holdings_of }
 
@@ -25,9 +27,17 @@ pub fn Objects.get(self, ref: Ref) -> edit Object? { try @stored.get(ref) }
 // Follows references from the roots, and traces each object at most once. It keeps a list of those
 // that are waiting and doesn't recurse, so a chain of objects can be of any length.
 pub fn Objects.mark(self, roots: Holdings) -> Marks {
-  claim every path: List<Ref> {
-    if @is_path(roots, path) { result.covers(@holdings_at(roots, path)) }
+  claim every chain: Chain {
+    if @is_path(roots, chain.refs) { result.covers(@holdings_at(roots, chain.refs)) }
   }
+
+  // Nothing else is marked, so no garbage is kept.
+  claim every qubit: Qubit { result.held.has(qubit) == @reaches_qubit(roots, qubit) }
+  claim every ref: Ref {
+    result.unreached.has(ref) == (@stored.has(ref) and not @reaches_ref(roots, ref))
+  }
+
+  proof roots_are_reached(self, roots)
 
   var held = Set.of(roots.qubits), unreached = Set.of(@stored.keys()), waiting = copy roots.refs
   while waiting.pop() is some(ref) {
@@ -37,24 +47,59 @@ pub fn Objects.mark(self, roots: Holdings) -> Marks {
       unreached.has(seen) or is_noted(holdings_of(object), held, unreached, waiting)
     }
 
+    invariant every qubit in held { @reaches_qubit(roots, qubit) }
+    invariant every next in waiting { @reaches_ref(roots, next) }
+    invariant every seen, _ in @stored { unreached.has(seen) or @reaches_ref(roots, seen) }
+    invariant every unseen in unreached { @stored.has(unseen) }
+
     if not unreached.swap_remove(ref) { continue }
+    proof holdings_are_reached(self, roots, ref)
     found = holdings_of(@stored[ref])
     held.extend(found.qubits)
     waiting.extend(found.refs)
   }
 
   marks = Marks { held, unreached }
-  prove every path: List<Ref> {
-    if @is_path(roots, path) { marks.covers(@holdings_at(roots, path)) }
+  prove every chain: Chain {
+    if @is_path(roots, chain.refs) { marks.covers(@holdings_at(roots, chain.refs)) }
   } by {
-    closed_marks_cover_paths(self, roots, marks, path)
+    closed_marks_cover_paths(self, roots, marks, chain.refs)
   }
 
   marks
 }
 
 pub fn Objects.free(edit self, unreached: Set<Ref>) {
+  claim every ref: Ref {
+    if unreached.has(ref) { not @has(ref) } else { @keeps_object(old self, ref) }
+  }
+
   @stored.retain((ref, _) => not unreached.has(ref))
+}
+
+// The rest is only for the claims.
+
+// A path of any length. A plain List has a size limit, so it couldn't always be extended.
+pub spec data Chain { refs: List<Ref> }
+
+pub spec fn Objects.has(self, ref: Ref) -> Bool { @stored.has(ref) }
+
+// Whether a reference leads to just what it did before.
+pub spec fn Objects.keeps_object(self, before: Objects<Object>, ref: Ref) -> Bool {
+  identical(@stored.get(ref), before.stored.get(ref))
+}
+
+// Whether the roots hold this qubit, directly or through any chain of objects.
+pub spec fn Objects.reaches_qubit(self, roots: Holdings, qubit: Qubit) -> Bool {
+  any chain: Chain {
+    @is_path(roots, chain.refs) and @holdings_at(roots, chain.refs).qubits.has(qubit)
+  }
+}
+
+pub spec fn Objects.reaches_ref(self, roots: Holdings, ref: Ref) -> Bool {
+  any chain: Chain {
+    @is_path(roots, chain.refs) and @holdings_at(roots, chain.refs).refs.has(ref)
+  }
 }
 
 // Whether the roots hold the path's first reference, and each object on it holds the next.
@@ -78,22 +123,4 @@ pub spec fn Marks.covers(self, found: Holdings) -> Bool { is_noted(found, @held,
 spec fn is_noted(found: Holdings, held: Set<Qubit>, unreached: Set<Ref>, waiting: [Ref]) -> Bool {
   (every qubit in found.qubits { held.has(qubit) })
     and every ref in found.refs { not unreached.has(ref) or waiting.has(ref) }
-}
-
-proof fn closed_marks_cover_paths<Object: Traced + Owned>(
-  objects: Objects<Object>,
-  roots: Holdings,
-  marks: Marks,
-  path: [Ref],
-) {
-  require marks.covers(roots), objects.is_path(roots, path)
-  require every ref, object in objects.stored {
-    marks.unreached.has(ref) or marks.covers(holdings_of(object))
-  }
-
-  claim marks.covers(objects.holdings_at(roots, path))
-
-  if path.size > 0 {
-    closed_marks_cover_paths(objects, roots, marks, path[..path.size - 1])
-  }
 }

@@ -197,12 +197,14 @@ pub fn Simulator.object(self, ref: Ref) -> edit Object? { try @objects.get(ref) 
 // Removes every qubit and object that the roots don't lead to.
 pub fn Simulator.collect(edit self, roots: any Traced) -> ignorable Report {
   claim @keeps_reachable(old self, holdings_of(roots), [])
+  claim @has_just_reachable(old self, holdings_of(roots), [])
 
   @collect_keeping(holdings_of(roots), [])
 }
 
 fn Simulator.collect_keeping(edit self, roots: Holdings, operands: [Qubit]) -> Report {
   claim @keeps_reachable(old self, roots, operands)
+  claim @has_just_reachable(old self, roots, operands)
   claim @totals.collections == old @totals.collections + 1
 
   // The sweep is the only way that it measures, and a sweep removes each qubit that it measures.
@@ -266,13 +268,6 @@ fn Simulator.check_operands(self, operands: [Qubit]) fails Error {
   }
 }
 
-// Whether the roots hold this qubit, directly or through any chain of objects.
-spec fn Simulator.reaches(self, roots: Holdings, qubit: Qubit) -> Bool {
-  any path: List<Ref> {
-    @objects.is_path(roots, path) and @objects.holdings_at(roots, path).qubits.has(qubit)
-  }
-}
-
 // Whether each qubit that was live and reachable before a call is still live after it.
 spec fn Simulator.keeps_reachable(
   self,
@@ -281,8 +276,30 @@ spec fn Simulator.keeps_reachable(
   operands: [Qubit],
 ) -> Bool {
   every qubit: Qubit {
-    if before.has(qubit) and (operands.has(qubit) or before.reaches(roots, qubit)) { @has(qubit) }
+    if before.has(qubit) and (operands.has(qubit) or before.objects.reaches_qubit(roots, qubit)) {
+      @has(qubit)
+    }
   }
+}
+
+// Whether what's left is exactly what was reachable before, with each object as it was.
+spec fn Simulator.has_just_reachable(
+  self,
+  before: Simulator<Object>,
+  roots: Holdings,
+  operands: [Qubit],
+) -> Bool {
+  (every qubit: Qubit {
+    @has(qubit)
+      == (before.has(qubit) and (operands.has(qubit) or before.objects.reaches_qubit(roots, qubit)))
+  })
+    and every ref: Ref {
+      if before.objects.reaches_ref(roots, ref) {
+        @objects.keeps_object(before.objects, ref)
+      } else {
+        not @objects.has(ref)
+      }
+    }
 }
 
 spec fn Simulator.has_collected_since(self, before: Simulator<Object>) -> Bool {
