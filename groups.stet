@@ -59,6 +59,10 @@ pub fn Register.allocate(edit self) -> Qubit {
   claim not (old self).has(result) and @array_size(result) == 2
   claim every other: Qubit { @has(other) == (other == result or (old self).has(other)) }
   claim @amplitudes == old @amplitudes + 2
+  claim @joins_nothing(old self)
+  claim every other: Qubit {
+    if (old self).has(other) { @keeps_array_of(old self, other) }
+  }
 
   qubit = Qubit { number: @next_qubit }
   @next_qubit += 1
@@ -86,7 +90,7 @@ fn Register.measure_out(edit self, id: GroupId, bit: Bit, edit rng: Rng) -> Bool
     @has(qubit) == ((old self).has(qubit) and qubit != before.members[bit])
   }
 
-  claim @keeps_groups_apart_from(old self, id)
+  claim @keeps_groups_apart_from(old self, id) and @keeps_homes(old self)
 
   edit group = @groups[id]
   outcome = group.state.remove(bit, rng.float())
@@ -102,6 +106,9 @@ pub fn Register.are_together(self, qubits: [Qubit]) -> Bool {
 // Returns the groups that these qubits are in, with the largest first.
 fn Register.groups_of(self, qubits: [Qubit]) -> List<GroupId> {
   claim are_distinct(result) and every id in result { @groups.has(id) }
+  claim every id: GroupId {
+    result.has(id) == any qubit in qubits { @homes.get(qubit) == id }
+  }
 
   Set.of(qubits.map(qubit => @homes[qubit])).keys().sorted_by(id => -@groups[id].state.size)
 }
@@ -130,6 +137,15 @@ pub fn Register.merge(edit self, qubits: [Qubit]) {
   claim if (old self).amplitudes_if_merged(qubits) is some(total) { @amplitudes == total }
   claim every qubit: Qubit { @has(qubit) == (old self).has(qubit) }
 
+  // The groups that these qubits are in become one, and every other is left just as it was.
+  claim every other: Qubit {
+    if (old self).touches(qubits, other) {
+      @shares_array(qubits[0], other)
+    } else if (old self).has(other) {
+      @keeps_array_of(old self, other)
+    }
+  }
+
   spec before = self
   ids = @groups_of(qubits)
   home = ids[0]
@@ -138,6 +154,19 @@ pub fn Register.merge(edit self, qubits: [Qubit]) {
     invariant @amplitudes == before.total_if_merged(ids[..k])
     invariant every later in k..ids.size {
       identical(@groups.get(ids[later]), before.groups.get(ids[later]))
+    }
+
+    invariant every id: GroupId {
+      ids.has(id) or identical(@groups.get(id), before.groups.get(id))
+    }
+
+    invariant every qubit: Qubit {
+      @homes.get(qubit)
+        == if before.homes.get(qubit) is some(id) and ids[..k].has(id) {
+          some(home)
+        } else {
+          before.homes.get(qubit)
+        }
     }
 
     @absorb(home, ids[k])
@@ -156,6 +185,10 @@ fn Register.absorb(edit self, home: GroupId, id: GroupId) {
   }
 
   claim every qubit: Qubit { @has(qubit) == (old self).has(qubit) }
+  claim every qubit: Qubit {
+    @homes.get(qubit)
+      == if (old @homes).get(qubit) == id { some(home) } else { (old @homes).get(qubit) }
+  }
 
   joining = @groups.swap_remove(id) else panic("a qubit's home is a group")
   @amplitudes -= joining.state.size
@@ -181,6 +214,7 @@ fn Register.absorb(edit self, home: GroupId, id: GroupId) {
 // The controls have to be in the target's group already.
 pub fn Register.apply(edit self, matrix: Matrix, controls: [Qubit], target: Qubit) {
   claim @amplitudes == old @amplitudes and identical(@homes, old @homes)
+  claim @keeps_arrays_apart_from(old self, [target])
 
   edit group = @groups[@homes[target]]
   var mask = 0
@@ -192,6 +226,8 @@ pub fn Register.apply(edit self, matrix: Matrix, controls: [Qubit], target: Qubi
 pub fn Register.measure(edit self, qubit: Qubit, edit rng: Rng) -> Bool {
   claim @amplitudes <= old @amplitudes
   claim every other: Qubit { @has(other) == (old self).has(other) }
+  claim @joins_nothing(old self) and @keeps_arrays_apart_from(old self, [qubit])
+  claim every other: Qubit { @shares_array(qubit, other) == (other == qubit) }
 
   home = @homes[qubit]
   edit group = @groups[home]
@@ -238,13 +274,17 @@ pub data Swept {
 pub fn Register.sweep(edit self, held: Set<Qubit>, edit rng: Rng) -> Swept {
   claim every qubit: Qubit { @has(qubit) == ((old self).has(qubit) and held.has(qubit)) }
   claim @amplitudes <= old @amplitudes
+  claim @keeps_homes(old self)
+
+  // A group that's wholly held isn't disturbed at all.
+  claim @keeps_held_groups(old self, held)
 
   // A qubit is only measured if it isn't held, and another in its group is.
   claim before Register.measure_out(register, id, bit, _) {
     register.groups.get(id) is some(group)
       and bit < group.members.size
       and not held.has(group.members[bit])
-      and group.is_in_use(held)
+      and any member in group.members { held.has(member) }
   }
 
   claim never uses State.remove except [Register.measure_out]
@@ -261,11 +301,13 @@ pub fn Register.sweep(edit self, held: Set<Qubit>, edit rng: Rng) -> Swept {
       @has(qubit) == (before.has(qubit) and (held.has(qubit) or ids[k..].has(before.homes[qubit])))
     }
 
-    invariant @amplitudes <= before.amplitudes
+    invariant @amplitudes <= before.amplitudes and @keeps_homes(before)
+    invariant @keeps_held_groups(before, held)
 
     if @groups[id].is_in_use(held) {
       swept.measured_qubits += @measure_unheld(id, held, edit rng)
     } else {
+      prove not before.is_wholly_held(id, held) by { prove not held.has(@groups[id].members[0]) }
       swept.dropped_qubits += @drop_group(id)
       swept.dropped_groups += 1
     }
@@ -283,6 +325,7 @@ fn Register.drop_group(edit self, id: GroupId) -> Size {
   }
 
   claim @amplitudes <= old @amplitudes and @keeps_groups_apart_from(old self, id)
+  claim @keeps_homes(old self)
 
   group = @groups.swap_remove(id) else panic("a qubit's home is a group")
   for qubit in group.members { _ = @homes.swap_remove(qubit) }
@@ -299,6 +342,8 @@ fn Register.measure_unheld(edit self, id: GroupId, held: Set<Qubit>, edit rng: R
   }
 
   claim @amplitudes <= old @amplitudes and @keeps_groups_apart_from(old self, id)
+  claim @keeps_homes(old self)
+  claim if (old self).is_wholly_held(id, held) { identical(self, old self) }
 
   spec before = self
   spec members = @groups[id].members
@@ -310,6 +355,8 @@ fn Register.measure_unheld(edit self, id: GroupId, held: Set<Qubit>, edit rng: R
     }
 
     invariant @amplitudes <= before.amplitudes and @keeps_groups_apart_from(before, id)
+    invariant @keeps_homes(before)
+    invariant if before.is_wholly_held(id, held) { identical(self, before) }
 
     if not held.has(@groups[id].members[bit]) { _ = @measure_out(id, bit, edit rng) }
   }
@@ -322,6 +369,54 @@ fn Register.measure_unheld(edit self, id: GroupId, held: Set<Qubit>, edit rng: R
 spec fn are_distinct<T: Exact + Equal>(items: [T]) -> Bool {
   every i in 0..items.size {
     every j in 0..i { items[i] != items[j] }
+  }
+}
+
+// Whether both qubits are live, and in the same array.
+pub spec fn Register.shares_array(self, first: Qubit, second: Qubit) -> Bool {
+  @homes.has(first) and @homes.get(first) == @homes.get(second)
+}
+
+// Whether a gate on these operands would involve this qubit's array.
+pub spec fn Register.touches(self, operands: [Qubit], qubit: Qubit) -> Bool {
+  any operand in operands { @shares_array(operand, qubit) }
+}
+
+// Whether no two qubits share an array that didn't before.
+pub spec fn Register.joins_nothing(self, before: Register) -> Bool {
+  every first: Qubit {
+    every second: Qubit {
+      if first != second and @shares_array(first, second) { before.shares_array(first, second) }
+    }
+  }
+}
+
+// Whether this qubit's array has just the members and the amplitudes that it had before.
+pub spec fn Register.keeps_array_of(self, before: Register, qubit: Qubit) -> Bool {
+  before.homes.get(qubit) is some(id)
+    and @homes.get(qubit) == id
+    and identical(@groups.get(id), before.groups.get(id))
+}
+
+// Whether every array that these operands weren't in is just as it was.
+pub spec fn Register.keeps_arrays_apart_from(self, before: Register, operands: [Qubit]) -> Bool {
+  every qubit: Qubit {
+    if before.has(qubit) and not before.touches(operands, qubit) { @keeps_array_of(before, qubit) }
+  }
+}
+
+// Whether each qubit that's left is in the group that it was in before.
+spec fn Register.keeps_homes(self, before: Register) -> Bool {
+  every qubit, id in @homes { before.homes.get(qubit) == id }
+}
+
+spec fn Register.is_wholly_held(self, id: GroupId, held: Set<Qubit>) -> Bool {
+  @groups.get(id) is some(group) and every qubit in group.members { held.has(qubit) }
+}
+
+spec fn Register.keeps_held_groups(self, before: Register, held: Set<Qubit>) -> Bool {
+  every id: GroupId {
+    if before.is_wholly_held(id, held) { identical(@groups.get(id), before.groups.get(id)) }
   }
 }
 

@@ -92,6 +92,11 @@ pub type Simulator<Object: Traced + Owned = ()> {
     every qubit: Qubit { @has(qubit) == (old self).has(qubit) }
   }
 
+  // Only a controlled gate can put two qubits in one array.
+  claim every pub method except [controlled, cnot, object] {
+    @register.joins_nothing(old @register)
+  }
+
 // The seed decides every measurement, both the program's and the collector's. The limit is on the
 // bytes of all the arrays together, and a group of n qubits takes 16 * 2^n of them.
 pub fn Simulator.new(seed: Int, memory_limit: Size) -> Simulator<Object> {
@@ -139,6 +144,10 @@ pub fn Simulator.controlled(
   roots: any Traced,
 ) fails Error {
   claim @keeps_reachable(old self, holdings_of(roots), controls + [target])
+  claim @merges_only(old self, controls + [target])
+  claim if succeeds {
+    every control in controls { @register.shares_array(control, target) }
+  }
 
   if not gate.has_finite_angle() { fail :angle_not_finite }
   operands = controls + [target]
@@ -149,9 +158,14 @@ pub fn Simulator.controlled(
 
 // Collects if the merge wouldn't fit, and only then, and refuses it if it still wouldn't.
 fn Simulator.merge(edit self, operands: [Qubit], roots: any Traced) fails Error {
+  proved require every operand in operands { @has(operand) }
   claim @keeps_reachable(old self, holdings_of(roots), operands)
   claim if (old self).can_merge(operands) { succeeds and identical(@totals, old @totals) }
   claim if fails { @has_collected_since(old self) and not @can_merge(operands) }
+  claim @merges_only(old self, operands)
+  claim if succeeds {
+    every operand in operands { @register.shares_array(operands[0], operand) }
+  }
 
   if not @can_merge(operands) {
     _ = @collect_keeping(holdings_of(roots), operands)
@@ -164,6 +178,8 @@ fn Simulator.merge(edit self, operands: [Qubit], roots: any Traced) fails Error 
 // Flips the target wherever the control is 1. It may collect, as `controlled` does.
 pub fn Simulator.cnot(edit self, control: Qubit, target: Qubit, roots: any Traced) fails Error {
   claim @keeps_reachable(old self, holdings_of(roots), [control, target])
+  claim @merges_only(old self, [control, target])
+  claim if succeeds { @register.shares_array(control, target) }
 
   @controlled(:x, [control], target, roots)
 }
@@ -205,6 +221,7 @@ pub fn Simulator.collect(edit self, roots: any Traced) -> ignorable Report {
 fn Simulator.collect_keeping(edit self, roots: Holdings, operands: [Qubit]) -> Report {
   claim @keeps_reachable(old self, roots, operands)
   claim @has_just_reachable(old self, roots, operands)
+  claim @register.joins_nothing(old @register)
   claim @totals.collections == old @totals.collections + 1
 
   // The sweep is the only way that it measures, and a sweep removes each qubit that it measures.
@@ -261,11 +278,41 @@ fn Simulator.check_live(self, qubit: Qubit) fails Error {
 }
 
 fn Simulator.check_operands(self, operands: [Qubit]) fails Error {
+  claim succeeds == @are_valid(operands)
+
   var seen = Set<Qubit>()
-  for qubit in operands {
+  for k, qubit in operands {
+    invariant @are_valid(operands[..k])
+    invariant every other: Qubit { seen.has(other) == operands[..k].has(other) }
+
     @check_live(qubit)
     if not seen.add(qubit) { fail :repeated(qubit) }
   }
+}
+
+// The rest is only for the claims.
+
+// Whether these qubits are all live, and all different.
+spec fn Simulator.are_valid(self, operands: [Qubit]) -> Bool {
+  every k in 0..operands.size {
+    @has(operands[k]) and every j in 0..k { operands[j] != operands[k] }
+  }
+}
+
+// Whether any two qubits that have come to share an array were both in the operands' arrays. Unless
+// there was a collection, every other array also has to be just as it was.
+spec fn Simulator.merges_only(self, before: Simulator<Object>, operands: [Qubit]) -> Bool {
+  (every first: Qubit {
+    every second: Qubit {
+      if first != second and @register.shares_array(first, second) {
+        before.register.shares_array(first, second)
+          or (before.register.touches(operands, first)
+            and before.register.touches(operands, second))
+      }
+    }
+  })
+    and (@has_collected_since(before)
+      or @register.keeps_arrays_apart_from(before.register, operands))
 }
 
 // Whether each qubit that was live and reachable before a call is still live after it.
