@@ -1,6 +1,8 @@
 // Keeps track of which qubits share an array. It takes the qubits that it's given to be live and
 // distinct, and knows nothing of the memory limit.
 
+part proofs/groups
+
 import random { Rng }
 import ./gates { Matrix }
 import ./handles { Qubit }
@@ -100,6 +102,10 @@ fn Register.measure_out(edit self, id: GroupId, bit: Bit, edit rng: Rng) -> Bool
 }
 
 pub fn Register.are_together(self, qubits: [Qubit]) -> Bool {
+  claim result == every qubit in qubits { @shares_array(qubits[0], qubit) }
+  claim if result and qubits.size > 0 { @total_after_merging(qubits) == @amplitudes }
+
+  proof one_group_needs_no_room(self, qubits)
   qubits.all(qubit => @homes[qubit] == @homes[qubits[0]])
 }
 
@@ -117,13 +123,20 @@ fn Register.groups_of(self, qubits: [Qubit]) -> List<GroupId> {
 // large to count.
 pub fn Register.amplitudes_if_merged(self, qubits: [Qubit]) -> Int? {
   claim if result is some(total) { total == @total_if_merged(@groups_of(qubits)) }
+  claim if result is some(total) {
+    total == @total_after_merging(qubits)
+  } else {
+    @total_after_merging(qubits) > 1 << 56
+  }
 
   ids = @groups_of(qubits)
+  proof totals_agree(self, ids, qubits)
   var others: Int = @amplitudes, merged = 1
   for k, id in ids {
     invariant merged == @product_of_sizes(ids[..k])
       and others == @amplitudes - @sum_of_sizes(ids[..k])
 
+    proof product_grows(self, ids, k + 1)
     size = @groups[id].state.size
     others -= size
     merged = try merged.checked_mul(size)
@@ -446,4 +459,26 @@ spec fn Register.product_of_sizes(self, ids: [GroupId]) -> Int {
 
 spec fn Register.total_if_merged(self, ids: [GroupId]) -> Int {
   @amplitudes - @sum_of_sizes(ids) + @product_of_sizes(ids)
+}
+
+// What the arrays' sizes would add up to if these qubits were in one group. That group would have
+// 2^n amplitudes for the n members of their groups, and the rest would stay as they are.
+pub spec fn Register.total_after_merging(self, qubits: [Qubit]) -> Int {
+  (1 << members_involved(@groups, qubits)) + amplitudes_uninvolved(@groups, qubits)
+}
+
+spec fn members_involved(groups: Map<GroupId, Group>, qubits: [Qubit]) -> Int {
+  claim result >= 0
+
+  groups.values().sum(group => if group.has_any(qubits) { group.members.size } else { 0 })
+}
+
+spec fn amplitudes_uninvolved(groups: Map<GroupId, Group>, qubits: [Qubit]) -> Int {
+  claim result >= 0
+
+  groups.values().sum(group => if group.has_any(qubits) { 0 } else { group.state.size })
+}
+
+spec fn Group.has_any(self, qubits: [Qubit]) -> Bool {
+  any qubit in qubits { @members.has(qubit) }
 }

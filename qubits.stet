@@ -116,7 +116,13 @@ pub fn Simulator.allocate(edit self, roots: any Traced) -> Qubit fails Error {
   claim @keeps_reachable(old self, holdings_of(roots), [])
   claim if succeeds { @register.array_size(result) == 2 }
   claim if fails {
-    @has_collected_since(old self) and @bytes_used() + 32 > @memory_limit
+    @has_collected_since(old self)
+      and @bytes_used() + 32 > @memory_limit
+      and @has_just_reachable(old self, holdings_of(roots), [])
+  }
+
+  claim if (old self).bytes_used() + 32 <= @memory_limit {
+    succeeds and @has_lost_nothing(old self)
   }
 
   if not @fits(@register.amplitudes + 2) {
@@ -149,6 +155,15 @@ pub fn Simulator.controlled(
     every control in controls { @register.shares_array(control, target) }
   }
 
+  // A valid gate is only refused if it still doesn't fit once all of the garbage is gone.
+  spec involved = controls + [target]
+  claim if gate.has_finite_angle() and (old self).are_valid(involved) {
+    @collects_just_for_room(old self, holdings_of(roots), involved)
+      and (succeeds or (fails :over_memory_limit(_) and @is_out_of_room(old self, involved)))
+  } else {
+    fails and not (fails :over_memory_limit(_)) and identical(self, old self)
+  }
+
   if not gate.has_finite_angle() { fail :angle_not_finite }
   operands = controls + [target]
   @check_operands(operands)
@@ -162,6 +177,8 @@ fn Simulator.merge(edit self, operands: [Qubit], roots: any Traced) fails Error 
   claim @keeps_reachable(old self, holdings_of(roots), operands)
   claim if (old self).can_merge(operands) { succeeds and identical(@totals, old @totals) }
   claim if fails { @has_collected_since(old self) and not @can_merge(operands) }
+  claim @collects_just_for_room(old self, holdings_of(roots), operands)
+  claim succeeds or (fails :over_memory_limit(_) and @is_out_of_room(old self, operands))
   claim @merges_only(old self, operands)
   claim if succeeds {
     every operand in operands { @register.shares_array(operands[0], operand) }
@@ -180,6 +197,13 @@ pub fn Simulator.cnot(edit self, control: Qubit, target: Qubit, roots: any Trace
   claim @keeps_reachable(old self, holdings_of(roots), [control, target])
   claim @merges_only(old self, [control, target])
   claim if succeeds { @register.shares_array(control, target) }
+  claim if (old self).has(control) and (old self).has(target) and control != target {
+    @collects_just_for_room(old self, holdings_of(roots), [control, target])
+      and (succeeds
+        or (fails :over_memory_limit(_) and @is_out_of_room(old self, [control, target])))
+  } else {
+    fails and not (fails :over_memory_limit(_)) and identical(self, old self)
+  }
 
   @controlled(:x, [control], target, roots)
 }
@@ -270,6 +294,8 @@ fn Simulator.fits(self, amplitudes: Int) -> Bool {
 }
 
 fn Simulator.can_merge(self, operands: [Qubit]) -> Bool {
+  claim result == @has_room_for(operands)
+
   @register.amplitudes_if_merged(operands) is some(amplitudes) and @fits(amplitudes)
 }
 
@@ -279,6 +305,7 @@ fn Simulator.check_live(self, qubit: Qubit) fails Error {
 
 fn Simulator.check_operands(self, operands: [Qubit]) fails Error {
   claim succeeds == @are_valid(operands)
+  claim never (fails :over_memory_limit(_))
 
   var seen = Set<Qubit>()
   for k, qubit in operands {
@@ -351,4 +378,36 @@ spec fn Simulator.has_just_reachable(
 
 spec fn Simulator.has_collected_since(self, before: Simulator<Object>) -> Bool {
   @totals.collections > before.totals.collections
+}
+
+// Whether there has been no collection, and every qubit and object is still there.
+spec fn Simulator.has_lost_nothing(self, before: Simulator<Object>) -> Bool {
+  identical(@totals, before.totals) and identical(@objects, before.objects) and every qubit: Qubit {
+    if before.has(qubit) { @has(qubit) }
+  }
+}
+
+spec fn Simulator.has_room_for(self, operands: [Qubit]) -> Bool {
+  16 * @register.total_after_merging(operands) <= @memory_limit
+}
+
+// Whether a gate made a full collection if its merge wouldn't have fitted, and otherwise none.
+spec fn Simulator.collects_just_for_room(
+  self,
+  before: Simulator<Object>,
+  roots: Holdings,
+  operands: [Qubit],
+) -> Bool {
+  if before.has_room_for(operands) {
+    @has_lost_nothing(before)
+  } else {
+    @has_collected_since(before) and @has_just_reachable(before, roots, operands)
+  }
+}
+
+// Whether a merge still doesn't fit after a collection, and no part of it has been made.
+spec fn Simulator.is_out_of_room(self, before: Simulator<Object>, operands: [Qubit]) -> Bool {
+  @has_collected_since(before)
+    and not @has_room_for(operands)
+    and @register.joins_nothing(before.register)
 }
