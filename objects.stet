@@ -7,6 +7,7 @@ import ./handles { Qubit, Ref }
 import ./tracing { Holdings, Traced, holdings_of }
 
 pub type Objects<Object: Traced + Owned> { stored: Map<Ref, Object>, next_ref: Size }
+  claim every ref, _ in @stored { ref.number < @next_ref }
 
 // What a search from the roots found.
 pub data Marks { held: Set<Qubit>, unreached: Set<Ref> }
@@ -16,6 +17,10 @@ pub fn Objects.new() -> Objects<Object> { Objects { stored: Map(), next_ref: 0 }
 pub fn Objects.count(self) -> Size { @stored.size }
 
 pub fn Objects.store(edit self, take object: Object) -> Ref {
+  // No object is overwritten, which would abandon the qubits that it holds.
+  claim @has(result) and not (old self).has(result)
+  claim every other: Ref { other == result or @keeps_object(old self, other) }
+
   ref = Ref { number: @next_ref }
   @next_ref += 1
   @stored[ref] = object

@@ -97,6 +97,9 @@ pub type Simulator<Object: Traced + Owned = ()> {
     @register.joins_nothing(old @register)
   }
 
+  // The collector never uses up one of the program's draws.
+  claim every pub method except [measure, object] { identical(@visible_draws, old @visible_draws) }
+
 // The seed decides every measurement, both the program's and the collector's. The limit is on the
 // bytes of all the arrays together, and a group of n qubits takes 16 * 2^n of them.
 pub fn Simulator.new(seed: Int, memory_limit: Size) -> Simulator<Object> {
@@ -135,6 +138,10 @@ pub fn Simulator.allocate(edit self, roots: any Traced) -> Qubit fails Error {
 
 // Applies a gate to one qubit. That needs no memory, so it never collects.
 pub fn Simulator.apply(edit self, gate: Gate, target: Qubit) fails Error {
+  claim succeeds == (gate.has_finite_angle() and (old self).has(target))
+  claim if fails { identical(self, old self) }
+  claim @has_lost_nothing(old self) and @register.keeps_arrays_apart_from(old @register, [target])
+
   if not gate.has_finite_angle() { fail :angle_not_finite }
   @check_live(target)
   @register.apply(gate.matrix(), [], target)
@@ -210,6 +217,11 @@ pub fn Simulator.cnot(edit self, control: Qubit, target: Qubit, roots: any Trace
 
 // Measures a qubit, and returns true for 1. The qubit keeps that value, in an array of its own.
 pub fn Simulator.measure(edit self, qubit: Qubit) -> Bool fails Error {
+  claim succeeds == (old self).has(qubit)
+  claim if fails { identical(self, old self) }
+  claim @has_lost_nothing(old self) and @register.keeps_arrays_apart_from(old @register, [qubit])
+  claim identical(@hidden_draws, old @hidden_draws)
+
   @check_live(qubit)
   @register.measure(qubit, edit @visible_draws)
 }
@@ -238,6 +250,7 @@ pub fn Simulator.object(self, ref: Ref) -> edit Object? { try @objects.get(ref) 
 pub fn Simulator.collect(edit self, roots: any Traced) -> ignorable Report {
   claim @keeps_reachable(old self, holdings_of(roots), [])
   claim @has_just_reachable(old self, holdings_of(roots), [])
+  claim @spares_groups_in_use(old self, holdings_of(roots), [])
 
   @collect_keeping(holdings_of(roots), [])
 }
@@ -245,6 +258,7 @@ pub fn Simulator.collect(edit self, roots: any Traced) -> ignorable Report {
 fn Simulator.collect_keeping(edit self, roots: Holdings, operands: [Qubit]) -> Report {
   claim @keeps_reachable(old self, roots, operands)
   claim @has_just_reachable(old self, roots, operands)
+  claim @spares_groups_in_use(old self, roots, operands)
   claim @register.joins_nothing(old @register)
   claim @totals.collections == old @totals.collections + 1
 
@@ -374,6 +388,24 @@ spec fn Simulator.has_just_reachable(
         not @objects.has(ref)
       }
     }
+}
+
+// Whether each array whose qubits were all reachable has just the amplitudes that it had.
+spec fn Simulator.spares_groups_in_use(
+  self,
+  before: Simulator<Object>,
+  roots: Holdings,
+  operands: [Qubit],
+) -> Bool {
+  every qubit: Qubit {
+    if before.has(qubit) and every other: Qubit {
+      if before.register.shares_array(qubit, other) {
+        operands.has(other) or before.objects.reaches_qubit(roots, other)
+      }
+    } {
+      @register.keeps_array_of(before.register, qubit)
+    }
+  }
 }
 
 spec fn Simulator.has_collected_since(self, before: Simulator<Object>) -> Bool {
