@@ -31,3 +31,46 @@ test "every container is traced, including a map's keys" {
   expect numbers_in(Map.of_pairs([(qubit(1), qubit(2))])) == [1, 2]
   expect numbers_in((Box.of(qubit(1)), Frozen.of(qubit(2)), Ancilla(qubit(3)))) == [1, 2, 3]
 }
+
+// Holds one handle of each kind, so that a container which lost either would show it.
+data Item { qubit: Qubit, ref: Ref }
+
+fn item(number: Size) -> Item { Item { qubit: qubit(number), ref: Ref { number } } }
+
+// Whether a value holds the handles of just the first `count` items, each once.
+fn holds_items(value: any Traced, count: Int) -> Bool {
+  found = holdings_of(value)
+  expected = List.filled_by(count, number => number)
+  found.qubits.map(held => Int(held.number)).sorted() == expected
+    and found.refs.map(held => Int(held.number)).sorted() == expected
+}
+
+test "every item of a container is traced, however many there are" {
+  count = each(0, 1, 2, 3, 17, 1000)
+  items = List.filled_by(count, number => item(number))
+  expect holds_items(items, count) and holds_items(items[..], count)
+  expect holds_items(Set.of(items), count)
+  expect holds_items(Map.of(items, entry => (entry.qubit, entry.ref)), count)
+  expect holds_items(Map.of(items, entry => (entry.ref, entry.qubit)), count)
+
+  // Pushing at both ends makes the deque wrap around its buffer.
+  var deque = Deque<Item>(), heap = Heap<Item>()
+  for k, entry in items {
+    if k % 2 == 0 { deque.push_back(entry) } else { deque.push_front(entry) }
+    heap.push(entry, (a, b) => a.qubit.number > b.qubit.number)
+  }
+
+  expect holds_items(deque, count) and holds_items(heap, count)
+}
+
+type Bundle = nothing | triple(Item, Item, Item)
+
+data Borrowed { bundle: read Bundle }
+
+test "every part of an array, a tuple, a case or a borrow is traced" {
+  array = [item(0), item(1), item(2)]
+  bundle = Bundle.triple(item(0), item(1), item(2))
+  expect holds_items(array, 3) and holds_items((item(0), item(1), item(2)), 3)
+  expect holds_items(bundle, 3) and holds_items(Borrowed { bundle }, 3)
+  expect holds_items(Bundle.nothing, 0)
+}
