@@ -5,5 +5,8 @@ pub data Complex { re: F64, im: F64 = 0.0 }
 pub const zero = Complex { re: 0.0 }
 pub const one = Complex { re: 1.0 }
 
-// Returns the number of length 1 that's at this angle, in radians.
-pub fn at_angle(angle: F64) -> Complex { Complex { re: angle.cos(), im: angle.sin() } }
+// Returns the number of length 1 that's at this angle, in radians. Plain `cos` and `sin` give NaN
+// beyond 2^53, which would spread through a whole array.
+pub fn at_angle(angle: F64) -> Complex {
+  Complex { re: angle.cos_full_range(), im: angle.sin_full_range() }
+}

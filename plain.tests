@@ -37,7 +37,7 @@ pub fn turn(gate: Gate, a: Amplitude, b: Amplitude) -> (Amplitude, Amplitude) {
     :h => ((a + b) / F64(2).sqrt(), (a - b) / F64(2).sqrt())
     :s => turn(:phase(pi / 2.0), a, b)
     :t => turn(:phase(pi / 4.0), a, b)
-    :phase(angle) => (a, b * Amplitude { re: angle.cos(), im: angle.sin() })
+    :phase(angle) => (a, b * Amplitude { re: angle.cos_full_range(), im: angle.sin_full_range() })
     :rx(angle) => rotate(:x, angle, a, b)
     :ry(angle) => rotate(:y, angle, a, b)
     :rz(angle) => rotate(:z, angle, a, b)
@@ -46,7 +46,7 @@ pub fn turn(gate: Gate, a: Amplitude, b: Amplitude) -> (Amplitude, Amplitude) {
 
 fn rotate(axis: Gate, angle: F64, a: Amplitude, b: Amplitude) -> (Amplitude, Amplitude) {
   (turned_a, turned_b) = turn(axis, a, b)
-  (cos, sin) = ((angle / 2.0).cos(), (angle / 2.0).sin())
+  (cos, sin) = ((angle / 2.0).cos_full_range(), (angle / 2.0).sin_full_range())
   (a * cos - i * turned_a * sin, b * cos - i * turned_b * sin)
 }
 

@@ -72,6 +72,30 @@ test "a repeated qubit or a bad angle is refused before anything is merged" {
   expect sim.group_count() == 2 and sim.joint_probability([(a, false), (b, false)]) == 1.0
 }
 
+test "a huge angle turns a qubit as any other does" {
+  var sim = Simulator.new(1, roomy)
+  qubit = sim.allocate(())
+  sim.apply(:ry(2e22), qubit)
+  sine = -0.8522008497671888  // That's the sine of 10^22, from another library.
+  expect is_close(sim.probability(qubit), sine * sine)
+}
+
+test "a gate with many controls only acts where all of them are 1" {
+  count = each(0..=5)
+  for values in 0..1 << count {
+    var sim = Simulator.new(1, roomy)
+    controls = List.filled_by(count, _ => sim.allocate(()))
+    target = sim.allocate(())
+    for k, control in controls {
+      if plain.is_set(values, k) { sim.apply(:x, control) }
+    }
+
+    sim.controlled(:x, controls, target, ())
+    expect sim.array_size(target) == 2 << count
+    expect sim.measure(target) == (values == (1 << count) - 1)
+  }
+}
+
 test "the collector doesn't use up the program's draws" (seed: Int) {
   expect coin_flips(seed, true) == coin_flips(seed, false)
 }
@@ -165,6 +189,22 @@ test "a program can abandon entangled qubits forever in a fixed amount of memory
 
   expect sim.totals.measured_qubits + sim.qubit_count() == 503
   expect sim.measure(kept[1]) == sim.measure(kept[2])
+}
+
+test "a survivor keeps its state through thousands of collections" {
+  var sim = Simulator.new(1, 128)
+  kept = sim.allocate(())
+  sim.apply(:ry(1.0), kept)
+  for _ in 0..3000 {
+    // This merges the two without entangling them, so neither hidden outcome may matter.
+    temporary = sim.allocate(kept)
+    sim.apply(:h, temporary)
+    sim.cnot(kept, temporary, kept)
+  }
+
+  expect sim.totals.measured_qubits >= 2998
+  sim.apply(:ry(-1.0), kept)
+  expect sim.probability(kept) < 1e-24
 }
 
 test "each error has a message" {

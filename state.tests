@@ -1,3 +1,4 @@
+import math { tau }
 import random
 import sim
 import ./gates { Gate }
@@ -52,6 +53,18 @@ test "every gate, target and set of controls agrees with the plain simulator" {
       expect state.holds(expected)
     }
   }
+}
+
+// A tiny angle's cosine is exactly 1, as a phase gate's first entry is, and a whole turn negates a
+// rotation, which shows once it's controlled.
+test "tiny, whole and huge angles agree with the plain simulator" {
+  angle = each(0.0, 1e-9, tau, -tau - 1.0, 1e6, F64.max_value())
+  gate = each(Gate.phase(angle), :rx(angle), :ry(angle), :rz(angle))
+  var expected = scrambled(2, 1)
+  var state = state_of(expected, default_page_bits)
+  state.apply(gate.matrix(), 0, 0b10)
+  plain.apply(edit expected, gate, [1], 0)
+  expect state.holds(expected) and is_close(plain.probability(state.stored(), []), 1.0)
 }
 
 // The largest number that a generator can draw.
@@ -127,6 +140,13 @@ test "no draw picks an impossible outcome, even after the length has drifted" {
   var state = state_of(drifted, default_page_bits)
   state.join(State(value, default_page_bits))
   expect state.remove(2, each(0.0, last_draw)) == value
+}
+
+test "an outcome that's all but impossible still leaves a state of length 1" {
+  rare = Amplitude { re: 0.0, im: each(1e-9, 1e-150) }
+  var state = state_of([plain.unit, plain.nought, rare * 0.6, rare * 0.8], default_page_bits)
+  expect state.remove(1, 0.0)
+  expect state.holds([Amplitude { re: 0.0, im: 0.6 }, Amplitude { re: 0.0, im: 0.8 }])
 }
 
 test "full-sized pages agree with the plain simulator" {

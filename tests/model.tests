@@ -136,14 +136,25 @@ fn Trial.step(edit self) {
       @model.roots.objects = @rng.sample(@model.roots.objects, 1)
     }
     15 => {
+      before = @model.totals
       @model.collect([])
-      @sim.collect(roots)
+      expect @sim.collect(roots) == added_since(before, @model.totals)
     }
     16 => if @rng.choice(@model.groups) is some(group) {
       @model.roots.qubits.retain(number => not group.has(number))
       @model.roots.objects.clear()
     }
     else => {}
+  }
+}
+
+fn added_since(before: Report, after: Report) -> Report {
+  Report {
+    collections: after.collections - before.collections,
+    measured_qubits: after.measured_qubits - before.measured_qubits,
+    dropped_groups: after.dropped_groups - before.dropped_groups,
+    dropped_qubits: after.dropped_qubits - before.dropped_qubits,
+    freed_objects: after.freed_objects - before.freed_objects,
   }
 }
 
@@ -181,6 +192,8 @@ fn Trial.rewire(edit self, held: [Int]) {
 
 fn Trial.compare(edit self) {
   expect @sim.totals == @model.totals and @sim.group_count() == @model.groups.size
+  expect @sim.qubit_count() == @model.live().size
+  expect @sim.object_count() == @model.objects.count(object => object is not none)
   expect @sim.bytes_used() == bytes_of(@model.groups) and @sim.bytes_used() <= @model.limit
   for number, qubit in @handles.qubits { expect @sim.has(qubit) == @model.live().has(number) }
   for number, ref in @handles.objects {
