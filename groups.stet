@@ -150,6 +150,8 @@ pub fn Register.merge(edit self, qubits: [Qubit]) {
   claim if (old self).amplitudes_if_merged(qubits) is some(total) { @amplitudes == total }
   claim every qubit: Qubit { @has(qubit) == (old self).has(qubit) }
 
+  claim @joins_only(old self, qubits) and @keeps_arrays_apart_from(old self, qubits)
+
   // The groups that these qubits are in become one, and every other is left just as it was.
   claim every other: Qubit {
     if (old self).touches(qubits, other) {
@@ -205,14 +207,18 @@ fn Register.absorb(edit self, home: GroupId, id: GroupId) {
 
   joining = @groups.swap_remove(id) else panic("a qubit's home is a group")
   @amplitudes -= joining.state.size
-  prove @amplitudes == @groups.values().sum(each_group => each_group.state.size)
+  prove @amplitudes == amplitudes_in(@groups)
 
   edit group = @groups[home]
   @amplitudes -= group.state.size
+  proof shift_of_sum(group.members.size, joining.members.size)
   group.state.join(joining.state)
   group.members.extend(joining.members)
+
+  // The joined array's size still fits in a Size, so the group isn't too large.
+  prove group.state.size == 1 << group.members.size and group.members.size <= 56
   @amplitudes += group.state.size
-  prove @amplitudes == @groups.values().sum(each_group => each_group.state.size)
+  prove @amplitudes == amplitudes_in(@groups)
 
   for k, qubit in joining.members {
     invariant every other: Qubit {
@@ -404,6 +410,18 @@ pub spec fn Register.joins_nothing(self, before: Register) -> Bool {
   }
 }
 
+// Whether any two qubits that have come to share an array were both in these operands' arrays.
+pub spec fn Register.joins_only(self, before: Register, operands: [Qubit]) -> Bool {
+  every first: Qubit {
+    every second: Qubit {
+      if first != second and @shares_array(first, second) {
+        before.shares_array(first, second)
+          or (before.touches(operands, first) and before.touches(operands, second))
+      }
+    }
+  }
+}
+
 // Whether this qubit's array has just the members and the amplitudes that it had before.
 pub spec fn Register.keeps_array_of(self, before: Register, qubit: Qubit) -> Bool {
   before.homes.get(qubit) is some(id)
@@ -444,6 +462,10 @@ pub spec fn Register.stored_count(self) -> Int {
   claim result == @amplitudes
 
   @groups.values().sum(group => group.state.stored_count())
+}
+
+spec fn amplitudes_in(groups: Map<GroupId, Group>) -> Int {
+  groups.values().sum(group => group.state.size)
 }
 
 spec fn Register.size_of(self, id: GroupId) -> Int {

@@ -119,13 +119,18 @@ pub fn Simulator.allocate(edit self, roots: any Traced) -> Qubit fails Error {
   claim @keeps_reachable(old self, holdings_of(roots), [])
   claim if succeeds { @register.array_size(result) == 2 }
   claim if fails {
-    @has_collected_since(old self)
+    (fails :over_memory_limit(_))
+      and @has_collected_since(old self)
       and @bytes_used() + 32 > @memory_limit
       and @has_just_reachable(old self, holdings_of(roots), [])
   }
 
   claim if (old self).bytes_used() + 32 <= @memory_limit {
     succeeds and @has_lost_nothing(old self)
+  } else if succeeds {
+    @has_just_reachable_objects(old self, holdings_of(roots)) and every qubit: Qubit {
+      if @has(qubit) and qubit != result { (old @objects).reaches_qubit(holdings_of(roots), qubit) }
+    }
   }
 
   if not @fits(@register.amplitudes + 2) {
@@ -196,7 +201,9 @@ fn Simulator.merge(edit self, operands: [Qubit], roots: any Traced) fails Error 
     if not @can_merge(operands) { fail :over_memory_limit(@memory_limit) }
   }
 
+  spec collected = @register
   @register.merge(operands)
+  proof groups.joins_only_after_removals(old @register, collected, @register, operands)
 }
 
 // Flips the target wherever the control is 1. It may collect, as `controlled` does.
@@ -340,18 +347,10 @@ spec fn Simulator.are_valid(self, operands: [Qubit]) -> Bool {
   }
 }
 
-// Whether any two qubits that have come to share an array were both in the operands' arrays. Unless
-// there was a collection, every other array also has to be just as it was.
+// Whether just the operands' arrays were merged. Unless there was a collection, every other array
+// also has to be just as it was.
 spec fn Simulator.merges_only(self, before: Simulator<Object>, operands: [Qubit]) -> Bool {
-  (every first: Qubit {
-    every second: Qubit {
-      if first != second and @register.shares_array(first, second) {
-        before.register.shares_array(first, second)
-          or (before.register.touches(operands, first)
-            and before.register.touches(operands, second))
-      }
-    }
-  })
+  @register.joins_only(before.register, operands)
     and (@has_collected_since(before)
       or @register.keeps_arrays_apart_from(before.register, operands))
 }
@@ -377,17 +376,24 @@ spec fn Simulator.has_just_reachable(
   roots: Holdings,
   operands: [Qubit],
 ) -> Bool {
-  (every qubit: Qubit {
+  @has_just_reachable_objects(before, roots) and every qubit: Qubit {
     @has(qubit)
       == (before.has(qubit) and (operands.has(qubit) or before.objects.reaches_qubit(roots, qubit)))
-  })
-    and every ref: Ref {
-      if before.objects.reaches_ref(roots, ref) {
-        @objects.keeps_object(before.objects, ref)
-      } else {
-        not @objects.has(ref)
-      }
+  }
+}
+
+spec fn Simulator.has_just_reachable_objects(
+  self,
+  before: Simulator<Object>,
+  roots: Holdings,
+) -> Bool {
+  every ref: Ref {
+    if before.objects.reaches_ref(roots, ref) {
+      @objects.keeps_object(before.objects, ref)
+    } else {
+      not @objects.has(ref)
     }
+  }
 }
 
 // Whether each array whose qubits were all reachable has just the amplitudes that it had.

@@ -278,7 +278,6 @@ fn keep_half_of_each_page(
 
   spec before = pages
   pages.parallel_chunks(2, (start, edit pair) => {
-    invariant pages.size == before.size
     invariant every k in 0..pages.size {
       pages[k].size
         == if k >= start { before[0].size } else if k % 2 == 0 { packed_size / 2 } else { 0 }
@@ -287,9 +286,6 @@ fn keep_half_of_each_page(
     var packed = page_for(packed_size)
     for at, edit page in pair {
       invariant 2 * packed.size == at * before[0].size
-      invariant every k in 0..pair.size {
-        pair[k].size == if k < at { 0 } else { before[0].size }
-      }
 
       if stride.lane {
         rows.push_lane(edit packed, page, outcome, scale)

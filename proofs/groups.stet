@@ -1,4 +1,4 @@
-// The lemmas that show that the size that's worked out for a merge is the size that it needs.
+// The lemmas about merges, and chiefly that the size that's worked out for one is what it needs.
 
 part of groups
 
@@ -17,8 +17,6 @@ proof fn totals_agree(register: Register, ids: [GroupId], qubits: [Qubit]) {
 
   claim register.total_if_merged(ids) == register.total_after_merging(qubits)
   claim register.sum_of_sizes(ids) <= register.amplitudes
-
-  prove lists_groups_of(register.groups, ids, qubits)
 
   sums_agree(register.groups, ids, qubits)
   product_is_power(register, ids)
@@ -92,5 +90,21 @@ proof fn product_grows(register: Register, ids: [GroupId], count: Int) {
 
   if ids.size > 0 {
     product_grows(register, ids[..ids.size - 1], min(count, ids.size - 1))
+  }
+}
+
+// A collection before a merge can only make the operands' groups smaller.
+pub proof fn joins_only_after_removals(
+  before: Register,
+  collected: Register,
+  merged: Register,
+  operands: [Qubit],
+) {
+  require collected.joins_nothing(before), merged.joins_only(collected, operands)
+  require every operand in operands { before.has(operand) }
+  claim merged.joins_only(before, operands)
+
+  prove every qubit: Qubit {
+    if collected.touches(operands, qubit) { before.touches(operands, qubit) }
   }
 }

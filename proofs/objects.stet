@@ -44,6 +44,7 @@ proof fn holdings_are_reached<Object: Traced + Owned>(
         and every next in found.refs { objects.reaches_ref(roots, next) }
     }
   } by {
+    // A path to whatever holds the reference goes on to the object itself.
     prove objects.is_path(roots, chain.refs + [ref])
     end_of_path_is_reached(objects, roots, Chain { refs: chain.refs + [ref] })
   }

@@ -13,6 +13,7 @@ proof fn product_is_power_of_two(a: Int, b: Int) {
   }
 }
 
+// Packing leaves the even pages full and the odd ones empty.
 proof fn every_other_is_left(pages: [Page]) {
   require every k in 0..pages.size { (pages[k].size > 0) == (k % 2 == 0) }
   claim pages.count(page => not page.is_empty()) == (pages.size + 1) / 2
@@ -29,7 +30,6 @@ proof fn half_are_left(pages: [Page], stride: Size, outcome: Bool) {
 
   if pages.size > 0 {
     start = pages.size - 2 * stride
-    prove start >= 0 and start % (2 * stride) == 0
     half_are_left(pages[..start], stride, outcome)
     prove every k in start..pages.size { has_all(k, stride) == (k >= start + stride) } by {
       bit_in_block(start, stride, k)
@@ -39,7 +39,6 @@ proof fn half_are_left(pages: [Page], stride: Size, outcome: Bool) {
     highs = pages[start + stride..]
     prove lows.count(page => not page.is_empty()) == if outcome { 0 } else { stride }
     prove highs.count(page => not page.is_empty()) == if outcome { stride } else { 0 }
-    prove identical(pages, pages[..start] + lows + highs)
   }
 }
 
