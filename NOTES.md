@@ -18,6 +18,7 @@
 - `allocate` collects too, if the 32 bytes of a new qubit wouldn't fit. Nothing else collects by itself, and storing objects never does.
 - A call that's refused for memory has still collected. Any other refusal changes nothing.
 - A qubit that the program measures moves to an array of its own. Groups split in no other way, even if gates have disentangled them.
+- Any finite angle is accepted, however large.
 - A controlled gate always merges its qubits' groups, even if a control is certain to be 0.
 - While a merge runs, it also holds the smaller arrays that it's joining. A merge or a removal may hold one extra page for each core.
 - A handle to something that has been collected is ignored in the roots, and never refers to anything again.

@@ -63,16 +63,23 @@ One run follows one hidden outcome. So after half of a Bell pair is collected, `
 
 ## What's proved, and what's tested
 These are proved, for calls that return:
-- No call removes a qubit that's one of its operands, or that its roots lead to through any chain of heap objects, and the collector only measures qubits that it removes. Finding the handles inside one value is only tested.
-- Each qubit that the collector measures halves the size of its group's array, and it measures nothing in a group that's wholly unreachable.
-- A new qubit has an array of its own.
-- Between calls, the arrays' sizes add up to no more than the memory limit. A call is only refused for memory after a collection.
+- No call removes a qubit that's one of its operands, or that its roots lead to through any chain of heap objects, and the collector only measures qubits that it removes.
+- A collection removes every other qubit, and frees just the unreachable objects. It doesn't change one amplitude of a group that's wholly reachable.
+- Each qubit that the collector measures halves the number of amplitudes that its group stores, and it measures nothing in a group that's wholly unreachable.
+- A new qubit has an array of its own. Only `controlled` and `cnot` put qubits in one array, and only those that were in their operands' arrays. Unless it collects, a gate or a measurement leaves every other array just as it was.
+- Between calls, `bytes_used` is 16 bytes for each amplitude that's stored, and is no more than the memory limit.
+- `allocate`, `controlled` and `cnot` succeed without collecting if there's room and their arguments are valid. If there's no room they collect, and they're only refused for memory if there's still none. A gate with invalid arguments is refused, and changes nothing.
+- Only `measure` draws from the program's generator, and it never draws from the collector's.
 
-Those proofs are about the sizes and the members that the simulator records. The rest is only tested:
-- The stored amplitudes have those sizes, and the gates, merges and measurements give the right ones. They're compared with a plain simulator, and the optimized code is run on 24 qubits.
+Those proofs stop in three places. They take as given which handles are inside one value, such as the roots or an object. They count the amplitudes, and don't say what a gate, a merge or a measurement makes of their values. And they don't see spare room, the allocator, or what's held while a call runs. So these are only tested:
+- Tracing finds every handle in each kind of value and container. If you write a `trace` of your own, nothing checks that.
+- Gates, merges and measurements give the right amplitudes, even for tiny and huge angles. They're compared with a plain simulator, and the optimized code is run on 24 qubits.
 - Survivors keep their probabilities. Their density matrix, averaged exactly over both hidden outcomes, is unchanged to 10⁻¹², and their statistics over 4,000 seeds match a run with no collector.
-- A collection removes every unreachable qubit and frees just the unreachable objects, only groups that a gate touches are merged, and a call that would fit isn't refused. Random programs are compared with a model that keeps every qubit.
-- A seed gives the same results on one core as on several.
+- Measurements have their true chances, and hidden and visible ones are independent of each other, over 2,000 seeds. The same seed gives the same results, on one core or several.
+- A merge or a removal reserves just the room that it needs, and what a removal frees can be used again. test/memory.sh refills a limit of 256 MB after each kind of removal, and the process's peak has to stay within 32 MB of it.
+- The reports' counts are right. Random programs are compared with a model that keeps every qubit.
+
+Index and overflow checks that aren't proved are made at run time, so it's not proved that no call panics.
 
 ## Speed and memory
 Arrays are kept in pages of 256 KB, so they grow and halve without a second copy, and a large gate uses vector instructions on every core. To time your machine, run `stet build bench/main.stet -o tmp/bench && tmp/bench 28`. These are from four cores of an AMD EPYC:
@@ -86,4 +93,4 @@ Arrays are kept in pages of 256 KB, so they grow and halve without a second copy
 
 A gate on a small group takes 40 to 100 ns, and collecting a million qubits from a million pairs takes 0.6 s.
 
-The limit counts only amplitudes. Each group also takes a few hundred bytes of bookkeeping, so if you abandon millions of separate qubits under a large limit, call `collect` now and then.
+The limit counts only amplitudes. Each group also takes a few hundred bytes of bookkeeping, so if you abandon millions of separate qubits under a large limit, call `collect` now and then. The allocator also rounds up some arrays that are smaller than a page, so that 256 MB of 9-qubit groups take 320 MB in all. It keeps what a collection frees for the next arrays, so don't expect the process to shrink.
