@@ -171,6 +171,7 @@ pub fn Register.merge(edit self, qubits: [Qubit]) {
       identical(@groups.get(ids[later]), before.groups.get(ids[later]))
     }
 
+    // The groups that aren't being merged are left alone.
     invariant every id: GroupId {
       ids.has(id) or identical(@groups.get(id), before.groups.get(id))
     }

@@ -46,6 +46,8 @@ proof fn holdings_are_reached<Object: Traced + Owned>(
   } by {
     // A path to whatever holds the reference goes on to the object itself.
     prove objects.is_path(roots, chain.refs + [ref])
+
+    // So that longer path reaches all that the object holds.
     end_of_path_is_reached(objects, roots, Chain { refs: chain.refs + [ref] })
   }
 }
