@@ -1,7 +1,9 @@
 // Tests how measurements come out: each has its true chance, depends on the seed, and has nothing
 // to do with any other. The seeds are fixed, so a test that passes once always will.
 
+import math { pi }
 import qubits { Simulator }
+import random
 
 const roomy = 1 << 20
 const runs = 2000
@@ -103,4 +105,37 @@ test "a copy of a simulator has its own arrays, and goes on as the original woul
   for _ in 0..20 {
     expect toss(edit original, way, 0.5) == toss(edit twin, way, 0.5)
   }
+}
+
+// Plays one round of the CHSH game, in which the program picks both of its questions at random.
+fn wins_bell_game(seed: Int) -> Bool {
+  var sim = Simulator.new(seed, roomy), rng = random.new(seed)
+  alice = sim.allocate(())
+  bob = sim.allocate(alice)
+  sim.apply(:h, alice)
+  sim.cnot(alice, bob, ())
+
+  (asks_alice, asks_bob) = (rng.chance(0.5), rng.chance(0.5))
+  sim.apply(:ry(if asks_alice { pi / 2.0 } else { 0.0 }), alice)
+  sim.apply(:ry(if asks_bob { -pi / 4.0 } else { pi / 4.0 }), bob)
+  (sim.measure(alice) != sim.measure(bob)) == (asks_alice and asks_bob)
+}
+
+test "a Bell test gets the quantum result, though its questions come from the simulator's seed" {
+  wins = List.filled_by(runs, seed => wins_bell_game(seed))
+  expect is_likely(wins.count(won => won), (pi / 8.0).cos().powi(2))
+}
+
+test "a survivor stays fair, though the program flips it by a stream of the simulator's seed" {
+  outcomes = List.filled_by(runs, seed => {
+    var sim = Simulator.new(seed, roomy), rng = random.stream(seed, 1)
+    kept = sim.allocate(())
+    sim.apply(:h, kept)
+    sim.cnot(kept, sim.allocate(kept), ())
+    sim.collect(kept)
+    if rng.chance(0.5) { sim.apply(:x, kept) }
+    sim.measure(kept)
+  })
+
+  expect is_likely(outcomes.count(outcome => outcome), 0.5)
 }
