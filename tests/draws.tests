@@ -3,7 +3,7 @@
 
 import math { pi }
 import qubits { Simulator }
-import random
+import random { Rng }
 
 const roomy = 1 << 20
 const runs = 2000
@@ -138,4 +138,27 @@ test "a survivor stays fair, though the program flips it by a stream of the simu
   })
 
   expect is_likely(outcomes.count(outcome => outcome), 0.5)
+}
+
+// Whether the outcomes agree with about half of a generator's coin flips, even if either is a few
+// draws ahead. Of 256, chance alone is outside this range less than once in 10^14 tries.
+fn are_unrelated(outcomes: [Bool], take rng: Rng) -> Bool {
+  var coin = take rng
+  flips = List.filled_by(outcomes.size, _ => coin.chance(0.5))
+  [(0, 0), (0, 1), (0, 2), (1, 0), (2, 0)].all(((outcomes_ahead, flips_ahead)) => {
+    agreements = List.filled_by(256, k => outcomes[k + outcomes_ahead] == flips[k + flips_ahead])
+    64 <= agreements.count(agrees => agrees) <= 192
+  })
+}
+
+// A program numbers its own streams, and its runs, by counting.
+test "no outcome follows a generator that the program makes from the seed" (seed: Int, far: i32) {
+  var sim = Simulator.new(seed, roomy)
+  way = each(Way.all)
+  outcomes = List.filled_by(258, _ => toss(edit sim, way, 0.5))
+  for offset in -1..=1 {
+    for index in [-1, 0, 1, 2, 3, Int(far)] {
+      expect are_unrelated(outcomes, random.stream(i128(seed) + offset, index))
+    }
+  }
 }
