@@ -22,5 +22,5 @@
 - A controlled gate always merges its qubits' groups, even if a control is certain to be 0.
 - While a merge runs, it also holds the smaller arrays that it's joining. A merge or a removal may hold one extra page for each core.
 - A handle to something that has been collected is ignored in the roots, and never refers to anything again.
-- The collector and `measure` draw from separate streams of the seed.
+- The collector and `measure` draw from separate streams of the seed. Neither is `random.new(seed)`, or `random.stream(seed, i)` for any i from 0 up to 2⁶¹, so a program can use the same seed for its own choices.
 - Copying a simulator copies its arrays and its generators. Each copy has its own limit, and the handles made so far work in both.

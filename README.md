@@ -75,7 +75,7 @@ Those proofs stop in three places. They take as given which handles are inside o
 - Tracing finds every handle in each kind of value and container. If you write a `trace` of your own, nothing checks that.
 - Gates, merges and measurements give the right amplitudes, even for tiny and huge angles. They're compared with a plain simulator, and the optimized code is run on 24 qubits.
 - Survivors keep their probabilities. Their density matrix, averaged exactly over both hidden outcomes, is unchanged to 10⁻¹², and their statistics over 4,000 seeds match a run with no collector.
-- Measurements have their true chances, and hidden and visible ones are independent of each other, over 2,000 seeds. The same seed gives the same results, on one core or several.
+- Measurements have their true chances, and hidden and visible ones are independent of each other, over 2,000 seeds. They're also independent of the generators that you make from the same seed with `random.new` or `random.stream`. The same seed gives the same results, on one core or several.
 - A merge or a removal reserves just the room that it needs, and what a removal frees can be used again. test/memory.sh refills a limit of 256 MB after each kind of removal, and the process's peak has to stay within 32 MB of it.
 - The reports' counts are right. Random programs are compared with a model that keeps every qubit.
 

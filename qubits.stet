@@ -100,6 +100,11 @@ pub type Simulator<Object: Traced + Owned = ()> {
   // The collector never uses up one of the program's draws.
   claim every pub method except [measure, object] { identical(@visible_draws, old @visible_draws) }
 
+// A program may give the same seed to generators of its own, and `random.new` is that seed's stream
+// 0. So these are numbers that no program would count to. The digits spell "qubits".
+const visible_stream = -0x7175_6269_7473
+const hidden_stream = visible_stream - 1
+
 // The seed decides every measurement, both the program's and the collector's. The limit is on the
 // bytes of all the arrays together, and a group of n qubits takes 16 * 2^n of them.
 pub fn Simulator.new(seed: Int, memory_limit: Size) -> Simulator<Object> {
@@ -107,8 +112,8 @@ pub fn Simulator.new(seed: Int, memory_limit: Size) -> Simulator<Object> {
     memory_limit,
     register: Register(default_page_bits),
     objects: Objects<Object>.new(),
-    visible_draws: random.stream(seed, 0),
-    hidden_draws: random.stream(seed, 1),
+    visible_draws: random.stream(seed, visible_stream),
+    hidden_draws: random.stream(seed, hidden_stream),
     totals: Report {},
   }
 }
