@@ -94,6 +94,11 @@ fn Register.measure_out(edit self, id: GroupId, bit: Bit, edit rng: Rng) -> Bool
 
   claim @keeps_groups_apart_from(old self, id) and @keeps_homes(old self)
 
+  // Measuring any other bit would halve the array too, but would collapse a qubit that's staying.
+  claim before State.remove(state, measured, _) {
+    measured == bit and identical(state, before.state)
+  }
+
   edit group = @groups[id]
   outcome = group.state.remove(bit, rng.float())
   _ = @homes.swap_remove(group.members.remove(bit))

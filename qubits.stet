@@ -100,6 +100,10 @@ pub type Simulator<Object: Traced + Owned = ()> {
   // The collector never uses up one of the program's draws.
   claim every pub method except [measure, object] { identical(@visible_draws, old @visible_draws) }
 
+// A qubit is only measured if the program asks for that, or by a sweep, which then removes it.
+claim never uses Register.measure except [Simulator.measure]
+claim never uses State.remove except [Simulator.measure, Register.sweep]
+
 // A program may give the same seed to generators of its own, and `random.new` is that seed's stream
 // 0. So these are numbers that no program would count to. The digits spell "qubits".
 const visible_stream = -0x7175_6269_7473
