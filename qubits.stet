@@ -86,10 +86,18 @@ pub type Simulator<Object: Traced + Owned = ()> {
   pub readonly totals: Report,
 }
   claim @register.amplitudes * bytes_per_amplitude <= @memory_limit
+  claim every pub method except [object] { @memory_limit == old @memory_limit }
 
   // The first four may collect, and `object` only lends an object. No other call can lose a qubit.
   claim every pub method except [allocate, controlled, cnot, collect, object] {
     every qubit: Qubit { @has(qubit) == (old self).has(qubit) }
+  }
+
+  // Nor can one lose or change an object, which would abandon the qubits that it holds.
+  claim every pub method except [allocate, controlled, cnot, collect, object] {
+    every ref: Ref {
+      if (old @objects).has(ref) { @objects.keeps_object(old @objects, ref) }
+    }
   }
 
   // Only a controlled gate can put two qubits in one array.
@@ -112,6 +120,8 @@ const hidden_stream = visible_stream - 1
 // The seed decides every measurement, both the program's and the collector's. The limit is on the
 // bytes of all the arrays together, and a group of n qubits takes 16 * 2^n of them.
 pub fn Simulator.new(seed: Int, memory_limit: Size) -> Simulator<Object> {
+  claim result.memory_limit == memory_limit
+
   Simulator {
     memory_limit,
     register: Register(default_page_bits),
