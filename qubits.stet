@@ -136,6 +136,7 @@ pub fn Simulator.new(seed: Int, memory_limit: Size) -> Simulator<Object> {
 // room.
 pub fn Simulator.allocate(edit self, roots: any Traced) -> Qubit fails Error {
   claim @keeps_reachable(old self, holdings_of(roots), [])
+  claim @spares_groups_in_use(old self, holdings_of(roots), [])
   claim if succeeds { @register.array_size(result) == 2 }
   claim if fails {
     (fails :over_memory_limit(_))
@@ -182,6 +183,7 @@ pub fn Simulator.controlled(
 ) fails Error {
   claim @keeps_reachable(old self, holdings_of(roots), controls + [target])
   claim @merges_only(old self, controls + [target])
+  claim @spares_bystanders(old self, holdings_of(roots), controls + [target])
   claim if succeeds {
     every control in controls { @register.shares_array(control, target) }
   }
@@ -211,6 +213,7 @@ fn Simulator.merge(edit self, operands: [Qubit], roots: any Traced) fails Error 
   claim @collects_just_for_room(old self, holdings_of(roots), operands)
   claim succeeds or (fails :over_memory_limit(_) and @is_out_of_room(old self, operands))
   claim @merges_only(old self, operands)
+  claim @spares_bystanders(old self, holdings_of(roots), operands)
   claim if succeeds {
     every operand in operands { @register.shares_array(operands[0], operand) }
   }
@@ -229,6 +232,7 @@ fn Simulator.merge(edit self, operands: [Qubit], roots: any Traced) fails Error 
 pub fn Simulator.cnot(edit self, control: Qubit, target: Qubit, roots: any Traced) fails Error {
   claim @keeps_reachable(old self, holdings_of(roots), [control, target])
   claim @merges_only(old self, [control, target])
+  claim @spares_bystanders(old self, holdings_of(roots), [control, target])
   claim if succeeds { @register.shares_array(control, target) }
   claim if (old self).has(control) and (old self).has(target) and control != target {
     @collects_just_for_room(old self, holdings_of(roots), [control, target])
@@ -423,12 +427,37 @@ spec fn Simulator.spares_groups_in_use(
   operands: [Qubit],
 ) -> Bool {
   every qubit: Qubit {
-    if before.has(qubit) and every other: Qubit {
-      if before.register.shares_array(qubit, other) {
-        operands.has(other) or before.objects.reaches_qubit(roots, other)
-      }
-    } {
+    if before.is_wholly_reachable(qubit, roots, operands) {
       @register.keeps_array_of(before.register, qubit)
+    }
+  }
+}
+
+// The same for a gate, which does change its operands' arrays.
+spec fn Simulator.spares_bystanders(
+  self,
+  before: Simulator<Object>,
+  roots: Holdings,
+  operands: [Qubit],
+) -> Bool {
+  every qubit: Qubit {
+    if before.is_wholly_reachable(qubit, roots, operands)
+        and not before.register.touches(operands, qubit) {
+      @register.keeps_array_of(before.register, qubit)
+    }
+  }
+}
+
+// Whether this qubit is live, and every qubit in its array is reachable.
+spec fn Simulator.is_wholly_reachable(
+  self,
+  qubit: Qubit,
+  roots: Holdings,
+  operands: [Qubit],
+) -> Bool {
+  @has(qubit) and every other: Qubit {
+    if @register.shares_array(qubit, other) {
+      operands.has(other) or @objects.reaches_qubit(roots, other)
     }
   }
 }
