@@ -2,8 +2,11 @@
 
 ## Open questions about the spec
 - **What are "the program's objects"?** A Stet library can't see its caller's variables. So each call that may collect takes the program's roots, which are any value that holds qubits, and follows them through records, lists, maps and the simulator's own heap of shared objects. A qubit that's only in a variable that wasn't passed counts as abandoned.
-- **What does the memory limit count?** It's taken to be the bytes of all the state arrays together, at 16 bytes an amplitude. Bookkeeping and the program's objects aren't counted.
+- **What does the memory limit count?** It's taken to be the bytes of all the state arrays together, at 16 bytes an amplitude. Bookkeeping and the program's objects aren't counted. So abandoning 20 million separate qubits under a limit of 256 MB takes 2.2 GB, and storing 20 million small objects takes 870 MB and never collects. The alternative is to count those too, which would leave less room for arrays than the limit says.
 - **What if collection doesn't free enough?** The call fails, and its gate isn't applied. The limit is never exceeded, and no reachable qubit is given up to make room.
+- **Should it collect before it has to?** It waits for the limit, so a larger limit can be far slower: 1,000 entangled temporaries take under 1 ms with 1 KB, and 10 s or more with 1 GB. Collecting whenever the arrays or the number of qubits have doubled would mend that, and bound the bookkeeping. But a program would then need complete roots even when there's plenty of room.
+- **Should another simulator's handle be refused?** It isn't. Simulators number their handles alike, so a gate silently acts on whichever qubit has that number, and in the roots it keeps that qubit alive. A handle could carry its simulator's seed, but that would miss two simulators with the same seed. A full check needs a name from the caller, or access to the system's random numbers.
+- **Should a copy of a simulator take a new seed?** It can't. So a program that prepares a state once, and measures 1,000 copies, gets the same outcome 1,000 times. A call that reseeds would allow that, though the copies would still share their earlier hidden outcomes.
 
 ## Rules that must always hold
 1. The collector never measures or removes a qubit that my program can still reach.

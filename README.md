@@ -55,23 +55,24 @@ Only the calls that take `roots` can collect. **The roots have to lead to every 
 - Roots can be any value: a qubit, or tuples, `data` records, variants, optionals, lists, maps and sets of them, to any depth. `()` holds nothing. A type that can't be searched doesn't compile.
 - A record with private fields needs one line, `Name is Traced { may read }`, with `pub` in front if other modules pass it. tests/own_types.tests shows that, and how to trace another library's container.
 - A function with qubits of its own takes `roots: any Traced` from its caller, and passes on `both(roots, mine)`, which copies nothing. The demo's `teleport` does.
-- For objects that are shared or form cycles, make a `Simulator<Node>`, `store` each Node, and link them by `Ref`. Unreachable objects are freed along with their qubits. Keep very long chains there too, since a plain recursive value is traced by recursion.
-- Use a `Qubit` or a `Ref` only with the simulator that made it. Nothing checks that.
+- For objects that are shared or form cycles, make a `Simulator<Node>`, `store` each Node, and link them by `Ref`. Unreachable objects are freed along with their qubits. Keep very long chains there too, since a plain recursive value is traced by recursion, and panics if it's millions deep.
+- Share parts by `Ref`, and not by `Frozen`, which is traced once for each path to it. A circuit that's doubled 28 times in that way takes 4 s to trace.
+- Use a `Qubit` or a `Ref` only with the simulator that made it. Nothing checks that, and another simulator takes it to mean one of its own.
 
 ## What a hidden measurement changes
-One run follows one hidden outcome. So after half of a Bell pair is collected, `probability` of the other half is 0 or 1, and it's the average over seeds that stays ½. `measure` has the same statistics as it would with no collector. To estimate a probability, repeat the run with different seeds.
+One run follows one hidden outcome. So after half of a Bell pair is collected, `probability` of the other half is 0 or 1, and it's the average over seeds that stays ½. `measure` has the same statistics as it would with no collector. To estimate a probability, repeat the whole run with different seeds. Copies of one simulator won't do, since they all draw the same outcomes.
 
 ## What's proved, and what's tested
 These are proved, for calls that return:
-- No call removes a qubit that's one of its operands, or that its roots lead to through any chain of heap objects, and the collector only measures qubits that it removes.
-- A collection removes every other qubit, and frees just the unreachable objects. It doesn't change one amplitude of a group that's wholly reachable.
+- No call removes a qubit that's one of its operands, or that its roots lead to through any chain of heap objects, and a qubit is only measured by `measure`, or by the collector as it removes that qubit. No call loses an object unless it collects.
+- A collection removes every other qubit, and frees just the unreachable objects. It doesn't change one amplitude of a group that's wholly reachable, and nor does the call that caused it, apart from a gate's own groups.
 - Each qubit that the collector measures halves the number of amplitudes that its group stores, and it measures nothing in a group that's wholly unreachable.
 - A new qubit has an array of its own. Only `controlled` and `cnot` put qubits in one array, and only those that were in their operands' arrays. Unless it collects, a gate or a measurement leaves every other array just as it was.
-- Between calls, `bytes_used` is 16 bytes for each amplitude that's stored, and is no more than the memory limit.
+- Between calls, `bytes_used` is 16 bytes for each amplitude that's stored, and is no more than the limit that you gave.
 - `allocate`, `controlled` and `cnot` succeed without collecting if there's room and their arguments are valid. If there's no room they collect, and they're only refused for memory if there's still none. A gate with invalid arguments is refused, and changes nothing.
 - Only `measure` draws from the program's generator, and it never draws from the collector's.
 
-Those proofs stop in three places. They take as given which handles are inside one value, such as the roots or an object. They count the amplitudes, and don't say what a gate, a merge or a measurement makes of their values. And they don't see spare room, the allocator, or what's held while a call runs. So these are only tested:
+Those proofs stop in three places. They take as given which handles are inside one value, such as the roots or an object. They count the amplitudes, and don't say what a gate, a merge or a measurement makes of their values, or that a measurement keeps the right half. And they don't see spare room, the allocator, or what's held while a call runs. So these are only tested:
 - Tracing finds every handle in each kind of value and container. If you write a `trace` of your own, nothing checks that.
 - Gates, merges and measurements give the right amplitudes, even for tiny and huge angles. They're compared with a plain simulator, and the optimized code is run on 24 qubits.
 - Survivors keep their probabilities. Their density matrix, averaged exactly over both hidden outcomes, is unchanged to 10⁻¹², and their statistics over 4,000 seeds match a run with no collector.
@@ -93,4 +94,6 @@ Arrays are kept in pages of 256 KB, so they grow and halve without a second copy
 
 A gate on a small group takes 40 to 100 ns, and collecting a million qubits from a million pairs takes 0.6 s.
 
-The limit counts only amplitudes. Each group also takes a few hundred bytes of bookkeeping, so if you abandon millions of separate qubits under a large limit, call `collect` now and then. The allocator also rounds up some arrays that are smaller than a page, so that 256 MB of 9-qubit groups take 320 MB in all. It keeps what a collection frees for the next arrays, so don't expect the process to shrink.
+Set the limit near what your live qubits need. Abandoned qubits stay until it's reached, and slow every gate on their group, so 1,000 entangled temporaries take under 1 ms with a limit of 1 KB, and 10 s or more with 1 GB. Under a large limit, call `collect` after you abandon some. Each collection traces all of the roots and visits every group, which takes about 7 ms for 100,000 qubits.
+
+The limit counts only amplitudes. Each group also takes a few hundred bytes of bookkeeping, so if you abandon millions of separate qubits under a large limit, call `collect` now and then. The allocator also rounds up some arrays that are smaller than a page, so that 256 MB of 9-qubit groups take 320 MB in all. It keeps what a collection frees for the next arrays, so don't expect the process to shrink. Scattered survivors can stop it from reusing that: filling 256 MB with groups of one size after another, and keeping one group in 100, reached 650 MB.
