@@ -1,5 +1,5 @@
-// Fills a memory limit of 256 MB again and again, and compares the most memory that the process has
-// really held with that limit. It only runs on Linux.
+// Measures the most memory that the process really holds, first as it abandons millions of qubits,
+// and then as it fills a memory limit of 256 MB again and again. It only runs on Linux.
 
 import io
 import qubits { Qubit, Simulator, both }
@@ -23,8 +23,29 @@ fn peak_bytes() -> Int {
 
 fn check(step: Str, sim: Simulator) {
   Console.print("{step}: {sim.bytes_used() >> 20} MB in use")
+  check_peak(step, memory_limit + allowance)
+}
+
+fn check_peak(step: Str, most_bytes: Int) {
   Log.line("the peak so far is {peak_bytes() >> 20} MB")
-  if peak_bytes() > memory_limit + allowance { fail OverLimit { step, peak_bytes: peak_bytes() } }
+  if peak_bytes() > most_bytes { fail OverLimit { step, peak_bytes: peak_bytes() } }
+}
+
+// Checks the parity of two held qubits five million times, with a new qubit each time.
+fn abandon_checks() {
+  var sim = Simulator.new(1, 64 << 20), held = List<Qubit>(), most_qubits = 0
+  for _ in 0..3 { held.push(sim.allocate(held)) }
+  for round in 0..5_000_000 {
+    parity = sim.allocate(held)
+    most_qubits = max(most_qubits, sim.qubit_count())
+    sim.cnot(held[round % 2], parity, held)
+    sim.cnot(held[round % 2 + 1], parity, held)
+    _ = sim.measure(parity)
+  }
+
+  step = "abandon five million checks"
+  Console.print("{step}: at most {most_qubits} qubits, {sim.totals.measured_qubits} measured")
+  check_peak(step, 32_000_000)
 }
 
 // Adds qubits to a group until it has this many. Each is the control of the gate that merges it, so
@@ -39,6 +60,8 @@ fn grow(edit sim: Simulator, edit group: List<Qubit>, size: Int, others: [Qubit]
 }
 
 fn main() {
+  abandon_checks()  // This has to come first, since the peak never goes down.
+
   var sim = Simulator.new(1, memory_limit), large = List<Qubit>()
   grow(edit sim, edit large, count, [])
   check("build one group", sim)

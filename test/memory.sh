@@ -1,6 +1,6 @@
 #!/bin/sh
 # Checks the memory that the optimized build really holds. The program fails if its peak is too far
-# over its limit, and what it prints shows that it did fill that limit.
+# over what it needs, and what it prints shows that it did fill its limit.
 set -eu
 
 if [ ! -r /proc/self/status ]; then
@@ -16,6 +16,7 @@ stet build bench/memory.stet -o "$work/memory"
 for cores in 1 4; do
   STET_CORES=$cores "$work/memory" > "$work/steps"
   diff - "$work/steps" <<END
+abandon five million checks: at most 3640 qubits, 0 measured
 build one group: 256 MB in use
 remove bit 0: 128 MB in use
 build a second group in the half that it freed: 256 MB in use
