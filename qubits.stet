@@ -32,6 +32,9 @@ pub fn both<First: Traced, Second: Traced>(first: First, second: Second) -> Both
 // An amplitude is two 64-bit floats.
 pub const bytes_per_amplitude = 16
 
+// A simulator's load is its arrays' bytes, plus this for each qubit and each stored object.
+const load_per_item = 256
+
 // Why a call was refused.
 pub type Error =
   | collected(Qubit)  // The qubit was missing from the roots of an earlier call.
@@ -82,8 +85,9 @@ pub type Simulator<Object: Traced + Owned = ()> {
   visible_draws: Rng,
   hidden_draws: Rng,
 
-  // All the collections so far.
+  // All the collections so far, and the load that the last of them left.
   pub readonly totals: Report,
+  last_load: Int,
 }
   claim @register.amplitudes * bytes_per_amplitude <= @memory_limit
   claim every pub method except [object] { @memory_limit == old @memory_limit }
@@ -98,6 +102,11 @@ pub type Simulator<Object: Traced + Owned = ()> {
     every ref: Ref {
       if (old @objects).has(ref) { @objects.keeps_object(old @objects, ref) }
     }
+  }
+
+  // Nor can one collect, or put off the next collection.
+  claim every pub method except [allocate, controlled, cnot, collect, object] {
+    identical(@totals, old @totals) and @last_load == old @last_load
   }
 
   // Only a controlled gate can put two qubits in one array.
@@ -120,7 +129,7 @@ const hidden_stream = visible_stream - 1
 // The seed decides every measurement, both the program's and the collector's. The limit is on the
 // bytes of all the arrays together, and a group of n qubits takes 16 * 2^n of them.
 pub fn Simulator.new(seed: Int, memory_limit: Size) -> Simulator<Object> {
-  claim result.memory_limit == memory_limit
+  claim result.memory_limit == memory_limit and result.last_load == 0
 
   Simulator {
     memory_limit,
@@ -129,6 +138,7 @@ pub fn Simulator.new(seed: Int, memory_limit: Size) -> Simulator<Object> {
     visible_draws: random.stream(seed, visible_stream),
     hidden_draws: random.stream(seed, hidden_stream),
     totals: Report {},
+    last_load: 0,
   }
 }
 
@@ -138,6 +148,7 @@ pub fn Simulator.allocate(edit self, roots: any Traced) -> Qubit fails Error {
   claim @keeps_reachable(old self, holdings_of(roots), [])
   claim @spares_groups_in_use(old self, holdings_of(roots), [])
   claim if succeeds { @register.array_size(result) == 2 }
+  claim if succeeds { @piles_up_no_garbage(old self, holdings_of(roots), [result]) }
   claim if fails {
     (fails :over_memory_limit(_))
       and @has_collected_since(old self)
@@ -184,6 +195,10 @@ pub fn Simulator.controlled(
   claim @keeps_reachable(old self, holdings_of(roots), controls + [target])
   claim @merges_only(old self, controls + [target])
   claim @spares_bystanders(old self, holdings_of(roots), controls + [target])
+  claim if succeeds {
+    @piles_up_no_garbage(old self, holdings_of(roots), controls + [target])
+  }
+
   claim if succeeds {
     every control in controls { @register.shares_array(control, target) }
   }
@@ -233,6 +248,10 @@ pub fn Simulator.cnot(edit self, control: Qubit, target: Qubit, roots: any Trace
   claim @keeps_reachable(old self, holdings_of(roots), [control, target])
   claim @merges_only(old self, [control, target])
   claim @spares_bystanders(old self, holdings_of(roots), [control, target])
+  claim if succeeds {
+    @piles_up_no_garbage(old self, holdings_of(roots), [control, target])
+  }
+
   claim if succeeds { @register.shares_array(control, target) }
   claim if (old self).has(control) and (old self).has(target) and control != target {
     @collects_just_for_room(old self, holdings_of(roots), [control, target])
@@ -281,6 +300,7 @@ pub fn Simulator.collect(edit self, roots: any Traced) -> ignorable Report {
   claim @keeps_reachable(old self, holdings_of(roots), [])
   claim @has_just_reachable(old self, holdings_of(roots), [])
   claim @spares_groups_in_use(old self, holdings_of(roots), [])
+  claim @last_load == @load()
 
   @collect_keeping(holdings_of(roots), [])
 }
@@ -290,7 +310,7 @@ fn Simulator.collect_keeping(edit self, roots: Holdings, operands: [Qubit]) -> R
   claim @has_just_reachable(old self, roots, operands)
   claim @spares_groups_in_use(old self, roots, operands)
   claim @register.joins_nothing(old @register)
-  claim @totals.collections == old @totals.collections + 1
+  claim @totals.collections == old @totals.collections + 1 and @last_load == @load()
 
   // The sweep is the only way that it measures, and a sweep removes each qubit that it measures.
   claim never uses Register.measure
@@ -309,6 +329,7 @@ fn Simulator.collect_keeping(edit self, roots: Holdings, operands: [Qubit]) -> R
   }
 
   @totals.add(report)
+  @last_load = @load_with(@register.amplitudes, @qubit_count())
   report
 }
 
@@ -335,6 +356,11 @@ pub fn Simulator.object_count(self) -> Size { @objects.count() }
 
 fn Simulator.fits(self, amplitudes: Int) -> Bool {
   amplitudes <= @memory_limit / bytes_per_amplitude
+}
+
+// Returns what the load would be with this many amplitudes and qubits.
+fn Simulator.load_with(self, amplitudes: Int, qubit_count: Int) -> Int {
+  amplitudes * bytes_per_amplitude + (qubit_count + @object_count()) * load_per_item
 }
 
 fn Simulator.can_merge(self, operands: [Qubit]) -> Bool {
@@ -458,6 +484,30 @@ spec fn Simulator.is_wholly_reachable(
   @has(qubit) and every other: Qubit {
     if @register.shares_array(qubit, other) {
       operands.has(other) or @objects.reaches_qubit(roots, other)
+    }
+  }
+}
+
+spec fn Simulator.load(self) -> Int {
+  16 * @register.stored_count() + 256 * (@qubit_count() + @object_count())
+}
+
+spec fn Simulator.is_past_both_bounds(self, load: Int) -> Bool {
+  load > 1_048_576 and load > 2 * @last_load
+}
+
+// Whether a call that left the load past both bounds left nothing that the program can't reach.
+spec fn Simulator.piles_up_no_garbage(
+  self,
+  before: Simulator<Object>,
+  roots: Holdings,
+  operands: [Qubit],
+) -> Bool {
+  if before.is_past_both_bounds(@load()) {
+    @has_just_reachable_objects(before, roots) and every qubit: Qubit {
+      if @has(qubit) {
+        operands.has(qubit) or before.objects.reaches_qubit(roots, qubit)
+      }
     }
   }
 }

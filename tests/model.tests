@@ -14,19 +14,38 @@ const max_qubits = 7
 data Holder<Q, R> { qubits: List<Q> = [], objects: List<R> = [] }
 data Node { holder: Holder<Qubit, Ref> = Holder<Qubit, Ref> {} }
 
+// A few qubits can't make a large load, so programs also store thousands of empty objects. The
+// model only counts that padding, by whether the roots hold it.
 type Model {
   limit: Int,
   made: Int = 0,
   groups: List<List<Int>> = [],
   roots: Holder<Int, Int> = Holder<Int, Int> {},
   objects: List<Holder<Int, Int>?> = [],
+  held_padding: Int = 0,
+  loose_padding: Int = 0,
   branches: List<List<Amplitude>> = [[plain.unit]],
   totals: Report = Report {},
+  last_load: Int = 0,
 }
 
 fn bytes_of(groups: [List<Int>]) -> Int { groups.sum(group => 16 << group.size) }
 
 fn Model.live(self) -> List<Int> { @groups.flatten() }
+
+fn Model.object_count(self) -> Int {
+  @objects.count(object => object is not none) + @held_padding + @loose_padding
+}
+
+fn Model.load_with(self, groups: [List<Int>]) -> Int {
+  bytes_of(groups) + 256 * (groups.flatten().size + @object_count())
+}
+
+// Whether a call that would leave these groups has to collect first.
+fn Model.must_collect(self, groups: [List<Int>]) -> Bool {
+  load = @load_with(groups)
+  bytes_of(groups) > @limit or (load > 1_048_576 and load > 2 * @last_load)
+}
 
 fn Model.merged(self, operands: [Int]) -> List<List<Int>> {
   touched = @groups.filter(group => group.any(qubit => operands.has(qubit)))
@@ -51,6 +70,8 @@ fn Model.collect(edit self, operands: [Int]) {
     }
   }
 
+  @totals.freed_objects += replace(edit @loose_padding, 0)
+
   held = reached.qubits + operands
   for group in @groups.take() {
     kept = group.filter(qubit => held.has(qubit))
@@ -69,6 +90,7 @@ fn Model.collect(edit self, operands: [Int]) {
   }
 
   @totals.collections += 1
+  @last_load = @load_with(@groups)
 }
 
 // Returns the branches in which a measurement could have this value, once it has.
@@ -79,7 +101,7 @@ fn Model.collapsed(self, qubit: Int, value: Bool) -> List<List<Amplitude>> {
 
 // These two return false if there's no room.
 fn Model.allocate(edit self) -> Bool {
-  if bytes_of(@groups) + 32 > @limit { @collect([]) }
+  if @must_collect(@groups + [[@made]]) { @collect([]) }
   if bytes_of(@groups) + 32 > @limit { return false }
   @branches = @branches.map(branch => plain.joined(branch, [plain.unit, plain.nought]))
   @groups.push([@made])
@@ -88,11 +110,15 @@ fn Model.allocate(edit self) -> Bool {
 }
 
 fn Model.controlled(edit self, gate: Gate, operands: [Int]) -> Bool {
-  if bytes_of(@merged(operands)) > @limit { @collect(operands) }
+  if @must_collect(@merged(operands)) { @collect(operands) }
   if bytes_of(@merged(operands)) > @limit { return false }
   @groups = @merged(operands)
-  for edit branch in @branches { plain.apply(edit branch, gate, operands[1..], operands[0]) }
+  @apply(gate, operands)
   true
+}
+
+fn Model.apply(edit self, gate: Gate, operands: [Int]) {
+  for edit branch in @branches { plain.apply(edit branch, gate, operands[1..], operands[0]) }
 }
 
 fn Model.measure(edit self, qubit: Int, value: Bool) {
@@ -102,7 +128,13 @@ fn Model.measure(edit self, qubit: Int, value: Bool) {
 }
 
 // The package and the model side by side, with the handle for each of the model's numbers.
-type Trial { sim: Simulator<Node>, model: Model, handles: Holder<Qubit, Ref>, rng: Rng }
+type Trial {
+  sim: Simulator<Node>,
+  model: Model,
+  handles: Holder<Qubit, Ref>,
+  held_padding: List<Ref> = [],
+  rng: Rng,
+}
 
 fn Trial.real(self, holder: Holder<Int, Int>) -> Node {
   held = holder.qubits.map(number => @handles.qubits[number])
@@ -110,7 +142,8 @@ fn Trial.real(self, holder: Holder<Int, Int>) -> Node {
 }
 
 fn Trial.step(edit self) {
-  roots = @real(@model.roots)
+  var roots = @real(@model.roots)
+  roots.holder.objects.extend(@held_padding)
   operands = @rng.sample(@model.live(), @rng.between(1, 3))
   real_operands = operands.map(number => @handles.qubits[number])
   match @rng.below(17) {
@@ -171,7 +204,7 @@ fn Trial.allocate(edit self, roots: Node) {
   @model.roots.qubits.push(number)
   gate = Gate.ry(0.5 + 2.0 * @rng.float())
   @sim.apply(gate, qubit)
-  expect @model.controlled(gate, [number])
+  @model.apply(gate, [number])
 }
 
 // Stores a new object or overwrites an old one. Its links may form cycles, or be stale.
@@ -190,10 +223,27 @@ fn Trial.rewire(edit self, held: [Int]) {
   }
 }
 
+// Brings the load close to the bound, so that the next few calls land below it, on it and above it.
+// Padding that's held raises the next bound, and is let go the next time.
+fn Trial.pad(edit self) {
+  is_held = @held_padding.is_empty() and @model.last_load < 1 << 19 and @rng.chance(0.5)
+  @held_padding.clear()
+  @model.loose_padding += replace(edit @model.held_padding, 0)
+
+  room = max(1_048_576, 2 * @model.last_load) - @model.load_with(@model.groups)
+  padding = List.filled_by(max(room / 256 + @rng.between(-2, 1), 0), _ => @sim.store(Node {}))
+  if is_held {
+    @model.held_padding = padding.size
+    @held_padding = padding
+  } else {
+    @model.loose_padding += padding.size
+  }
+}
+
 fn Trial.compare(edit self) {
   expect @sim.totals == @model.totals and @sim.group_count() == @model.groups.size
   expect @sim.qubit_count() == @model.live().size
-  expect @sim.object_count() == @model.objects.count(object => object is not none)
+  expect @sim.object_count() == @model.object_count()
   expect @sim.bytes_used() == bytes_of(@model.groups) and @sim.bytes_used() <= @model.limit
   for number, qubit in @handles.qubits { expect @sim.has(qubit) == @model.live().has(number) }
   for number, ref in @handles.objects {
@@ -216,7 +266,7 @@ fn Trial.compare(edit self) {
   expect not @model.branches.is_empty()
 }
 
-fn run_trial(seed: Int, limit: Size) -> Report {
+fn run_trial(seed: Int, limit: Size, pads: Bool = false) -> Report {
   var trial = Trial {
     sim: Simulator<Node>.new(seed, limit),
     model: Model { limit },
@@ -225,6 +275,7 @@ fn run_trial(seed: Int, limit: Size) -> Report {
   }
 
   for _ in 0..60 {
+    if pads and trial.rng.chance(0.1) { trial.pad() }
     trial.step()
     trial.compare()
   }
@@ -243,6 +294,11 @@ test "programs under a tight limit agree with the model, and reach every kind of
   expect reports.sum(report => report.measured_qubits) >= 50
   expect reports.sum(report => report.dropped_qubits - report.dropped_groups) >= 10
   expect reports.sum(report => report.freed_objects) >= 50
+}
+
+test "a program whose load is near its bound agrees with the model" (seed: Int, limit: u8?) {
+  set_time_limit(120s)
+  _ = run_trial(seed, if limit is some(words) { 4 * Int(words) } else { 1 << 56 }, pads: true)
 }
 
 // Entangles three qubits with three temporaries, collecting after each if `collects`, and carries
