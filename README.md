@@ -1,6 +1,6 @@
 # qubits
 
-A small quantum simulator with a garbage collector for qubits. It traces your program's objects to find the qubits that nobody holds, and removes each by a hidden, seeded measurement that halves its array, even if it's entangled with qubits that you still use. Groups that have never interacted have separate arrays, and a collection runs before any merge that would exceed your memory limit.
+A small quantum simulator with a garbage collector for qubits. It traces your program's objects to find the qubits that nobody holds, and removes each by a hidden, seeded measurement that halves its array, even if it's entangled with qubits that you still use. Groups that have never interacted have separate arrays, and a collection runs before any merge that would exceed your memory limit, or sooner if garbage could be piling up.
 
 Add it with `stet add PATH/TO/THIS/FOLDER lab/qubits`.
 
@@ -49,8 +49,15 @@ demo/main.stet is a longer example, which teleports a qubit 100 times in 4 KB. R
 
 A call fails with `:collected(qubit)`, `:repeated(qubit)`, `:angle_not_finite` or `:over_memory_limit(bytes)`.
 
+## When it collects
+A simulator's *load* is its arrays' bytes, plus 256 for each qubit and each stored object, abandoned or not. `allocate`, `controlled` and `cnot` collect first if the call would otherwise leave either of these:
+- The arrays above the limit. If there's still no room, the call fails with `:over_memory_limit`.
+- The load above both 1 MiB and twice the load that the last collection left, even one that you asked for. That goes for a gate that merges nothing too.
+
+The load never causes a refusal, and the limit and `bytes_used` count only the arrays. A call that takes no `roots`, such as `store`, never collects.
+
 ## Roots
-Only the calls that take `roots` can collect. **The roots have to lead to every qubit and object that you'll use again,** apart from the qubits of the gate itself. A qubit that you leave out may be collected, and using it then fails with `:collected`.
+**However large the limit is, the roots have to lead to every qubit and object that you'll use again,** apart from the qubits of the gate itself. A qubit that you leave out may be collected, and using it then fails with `:collected`. **To keep a qubit unmeasured, hold it,** even if you'll never use it again. A large limit won't spare it.
 
 - Roots can be any value: a qubit, or tuples, `data` records, variants, optionals, lists, maps and sets of them, to any depth. `()` holds nothing. A type that can't be searched doesn't compile.
 - A record with private fields needs one line, `Name is Traced { may read }`, with `pub` in front if other modules pass it. tests/own_types.tests shows that, and how to trace another library's container.
@@ -69,7 +76,8 @@ These are proved, for calls that return:
 - Each qubit that the collector measures halves the number of amplitudes that its group stores, and it measures nothing in a group that's wholly unreachable.
 - A new qubit has an array of its own. Only `controlled` and `cnot` put qubits in one array, and only those that were in their operands' arrays. Unless it collects, a gate or a measurement leaves every other array just as it was.
 - Between calls, `bytes_used` is 16 bytes for each amplitude that's stored, and is no more than the limit that you gave.
-- `allocate`, `controlled` and `cnot` succeed without collecting if there's room and their arguments are valid. If there's no room they collect, and they're only refused for memory if there's still none. A gate with invalid arguments is refused, and changes nothing.
+- `allocate`, `controlled` and `cnot` make one full collection just when the limit or the load calls for it, and otherwise none. If one of them succeeds and leaves the load above both bounds, all that's left is reachable. They're only refused for memory if there was no room before that collection and there's none after it. A gate with invalid arguments is refused, and changes nothing.
+- The figure that the load is compared with starts at 0, and only a collection changes it. After `collect` or `allocate` it's just the load that the collection left. After a gate it's no more than the load that the gate left, and that it leaves out the merge is only tested.
 - Only `measure` draws from the program's generator, and it never draws from the collector's.
 
 Those proofs stop in three places. They take as given which handles are inside one value, such as the roots or an object. They count the amplitudes, and don't say what a gate, a merge or a measurement makes of their values, or that a measurement keeps the right half. And they don't see spare room, the allocator, or what's held while a call runs. So these are only tested:
@@ -78,7 +86,8 @@ Those proofs stop in three places. They take as given which handles are inside o
 - Survivors keep their probabilities. Their density matrix, averaged exactly over both hidden outcomes, is unchanged to 10⁻¹², and their statistics over 4,000 seeds match a run with no collector.
 - Measurements have their true chances, and hidden and visible ones are independent of each other, over 2,000 seeds. They're also independent of the generators that you make from the same seed with `random.new` or `random.stream`. The same seed gives the same results, on one core or several.
 - A merge or a removal reserves just the room that it needs, and what a removal frees can be used again. test/memory.sh refills a limit of 256 MB after each kind of removal, and the process's peak has to stay within 32 MB of it.
-- The reports' counts are right. Random programs are compared with a model that keeps every qubit.
+- Garbage doesn't swell the process. test/memory.sh abandons five million qubits under a limit of 64 MiB, and the peak has to stay under 32 MB.
+- The reports' counts are right. Random programs are compared with a model that keeps every qubit, both under tight limits and with the load near its bound.
 
 Index and overflow checks that aren't proved are made at run time, so it's not proved that no call panics.
 
@@ -94,6 +103,6 @@ Arrays are kept in pages of 256 KB, so they grow and halve without a second copy
 
 A gate on a small group takes 40 to 100 ns, and collecting a million qubits from a million pairs takes 0.6 s.
 
-Set the limit near what your live qubits need. Abandoned qubits stay until it's reached, and slow every gate on their group, so 1,000 entangled temporaries take under 1 ms with a limit of 1 KB, and 10 s or more with 1 GB. Under a large limit, call `collect` after you abandon some. Each collection traces all of the roots and visits every group, which takes about 7 ms for 100,000 qubits.
+Set the limit to what the machine can spare. Abandoned qubits slow every gate on their group until they're collected, but the load bounds them, so 1,000 entangled temporaries take 0.4 ms with a limit of 1 KiB, and 8 ms with 1 GiB. The bound stays high until the next collection, so call `collect` when you've finished with a large state. Each collection traces all of the roots and visits every group, which takes about 10 ms for 100,000 qubits.
 
-The limit counts only amplitudes. Each group also takes a few hundred bytes of bookkeeping, so if you abandon millions of separate qubits under a large limit, call `collect` now and then. The allocator also rounds up some arrays that are smaller than a page, so that 256 MB of 9-qubit groups take 320 MB in all. It keeps what a collection frees for the next arrays, so don't expect the process to shrink. Scattered survivors can stop it from reusing that: filling 256 MB with groups of one size after another, and keeping one group in 100, reached 650 MB.
+The limit counts only amplitudes. Each group also takes a few hundred bytes of bookkeeping, which the load allows for, so five million abandoned check qubits peak at 3 MB. But an object counts as 256 bytes whatever its size, so call `collect` now and then if you abandon large ones, or store many with no call that takes roots. The allocator also rounds up some arrays that are smaller than a page, so that 256 MB of 9-qubit groups take 320 MB in all. It keeps what a collection frees for the next arrays, so don't expect the process to shrink. Scattered survivors can stop it from reusing that: filling 256 MB with groups of one size after another, and keeping one group in 100, reached 650 MB.

@@ -60,7 +60,7 @@ pub fn Register.array_size(self, qubit: Qubit) -> Size {
 pub fn Register.allocate(edit self) -> Qubit {
   claim not (old self).has(result) and @array_size(result) == 2
   claim every other: Qubit { @has(other) == (other == result or (old self).has(other)) }
-  claim @amplitudes == old @amplitudes + 2
+  claim @amplitudes == old @amplitudes + 2 and @qubit_count() == (old self).qubit_count() + 1
   claim @joins_nothing(old self)
   claim every other: Qubit {
     if (old self).has(other) { @keeps_array_of(old self, other) }
@@ -153,6 +153,7 @@ pub fn Register.amplitudes_if_merged(self, qubits: [Qubit]) -> Int? {
 // Puts the qubits in one group. The largest array grows in place, and the others are joined to it.
 pub fn Register.merge(edit self, qubits: [Qubit]) {
   claim if (old self).amplitudes_if_merged(qubits) is some(total) { @amplitudes == total }
+  claim @amplitudes >= old @amplitudes and @qubit_count() == (old self).qubit_count()
   claim every qubit: Qubit { @has(qubit) == (old self).has(qubit) }
 
   claim @joins_only(old self, qubits) and @keeps_arrays_apart_from(old self, qubits)
@@ -172,6 +173,7 @@ pub fn Register.merge(edit self, qubits: [Qubit]) {
   for k in 1..ids.size {
     invariant @groups.has(home) and @groups[home].state.size == before.product_of_sizes(ids[..k])
     invariant @amplitudes == before.total_if_merged(ids[..k])
+    invariant @amplitudes >= before.amplitudes and @homes.size == before.homes.size
     invariant every later in k..ids.size {
       identical(@groups.get(ids[later]), before.groups.get(ids[later]))
     }
@@ -201,6 +203,7 @@ fn Register.absorb(edit self, home: GroupId, id: GroupId) {
   spec small = old @groups[id].state.size
   claim @groups.has(home) and @groups[home].state.size == large * small
   claim @amplitudes == old @amplitudes - large - small + large * small
+  claim @amplitudes >= old @amplitudes and @homes.size == old @homes.size
   claim every other: GroupId {
     other == home or other == id or identical(@groups.get(other), (old @groups).get(other))
   }
@@ -227,6 +230,7 @@ fn Register.absorb(edit self, home: GroupId, id: GroupId) {
   prove @amplitudes == amplitudes_in(@groups)
 
   for k, qubit in joining.members {
+    invariant @homes.size == old @homes.size
     invariant every other: Qubit {
       @homes.get(other)
         == if joining.members[..k].has(other) { some(home) } else { (old @homes).get(other) }
@@ -443,7 +447,7 @@ pub spec fn Register.keeps_arrays_apart_from(self, before: Register, operands: [
 }
 
 // Whether each qubit that's left is in the group that it was in before.
-spec fn Register.keeps_homes(self, before: Register) -> Bool {
+pub spec fn Register.keeps_homes(self, before: Register) -> Bool {
   every qubit, id in @homes { before.homes.get(qubit) == id }
 }
 

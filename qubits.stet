@@ -2,7 +2,7 @@
 // if they're entangled with ones that it still uses.
 //
 // A call that may collect takes `roots`, which is any value, such as a record or a tuple. It has to
-// lead to every qubit and object that the program will use again.
+// lead to every qubit and object that the program will use again, however large the limit is.
 
 pub module
 
@@ -34,6 +34,9 @@ pub const bytes_per_amplitude = 16
 
 // A simulator's load is its arrays' bytes, plus this for each qubit and each stored object.
 const load_per_item = 256
+
+// A load up to this is too small to be worth collecting, unless the limit calls for it.
+const small_load = 1 << 20
 
 // Why a call was refused.
 pub type Error =
@@ -143,7 +146,7 @@ pub fn Simulator.new(seed: Int, memory_limit: Size) -> Simulator<Object> {
 }
 
 // Returns a new qubit, which is 0 and has an array of its own. It collects first if there's no
-// room.
+// room, or if the load would be over 1 MiB and more than twice what the last collection left.
 pub fn Simulator.allocate(edit self, roots: any Traced) -> Qubit fails Error {
   claim @keeps_reachable(old self, holdings_of(roots), [])
   claim @spares_groups_in_use(old self, holdings_of(roots), [])
@@ -151,20 +154,29 @@ pub fn Simulator.allocate(edit self, roots: any Traced) -> Qubit fails Error {
   claim if succeeds { @piles_up_no_garbage(old self, holdings_of(roots), [result]) }
   claim if fails {
     (fails :over_memory_limit(_))
-      and @has_collected_since(old self)
+      and @has_collected_once_since(old self)
+      and @last_load == @load()
       and @bytes_used() + 32 > @memory_limit
       and @has_just_reachable(old self, holdings_of(roots), [])
   }
 
-  claim if (old self).bytes_used() + 32 <= @memory_limit {
-    succeeds and @has_lost_nothing(old self)
+  // The load can cause a collection, but never a refusal. A new qubit adds 32 + 256 to it.
+  spec has_room = (old self).bytes_used() + 32 <= old @memory_limit
+  claim if has_room { succeeds }
+  claim if has_room and not (old self).is_past_both_bounds((old self).load() + 288) {
+    @has_lost_nothing(old self)
   } else if succeeds {
-    @has_just_reachable_objects(old self, holdings_of(roots)) and every qubit: Qubit {
-      if @has(qubit) and qubit != result { (old @objects).reaches_qubit(holdings_of(roots), qubit) }
-    }
+    @has_collected_once_since(old self)
+      and @last_load == @load() - 288
+      and @has_just_reachable_objects(old self, holdings_of(roots))
+      and every qubit: Qubit {
+        if @has(qubit) and qubit != result {
+          (old @objects).reaches_qubit(holdings_of(roots), qubit)
+        }
+      }
   }
 
-  if not @fits(@register.amplitudes + 2) {
+  if @should_collect(@register.amplitudes + 2, @qubit_count() + 1) {
     @collect(roots)
     if not @fits(@register.amplitudes + 2) { fail :over_memory_limit(@memory_limit) }
   }
@@ -183,8 +195,9 @@ pub fn Simulator.apply(edit self, gate: Gate, target: Qubit) fails Error {
   @register.apply(gate.matrix(), [], target)
 }
 
-// Applies a gate to the target wherever all of the controls are 1, after merging their groups. It
-// collects first if that merge would exceed the limit. The controls and the target count as roots.
+// Applies a gate to the target wherever all of the controls are 1, after merging their groups. Like
+// `allocate`, it collects first if it would pass the limit or both of the load's bounds, even if it
+// merges nothing. The controls and the target count as roots.
 pub fn Simulator.controlled(
   edit self,
   gate: Gate,
@@ -203,10 +216,10 @@ pub fn Simulator.controlled(
     every control in controls { @register.shares_array(control, target) }
   }
 
-  // A valid gate is only refused if it still doesn't fit once all of the garbage is gone.
+  // A valid gate is only refused if it didn't fit, and still doesn't once all the garbage is gone.
   spec involved = controls + [target]
   claim if gate.has_finite_angle() and (old self).are_valid(involved) {
-    @collects_just_for_room(old self, holdings_of(roots), involved)
+    @collects_just_when_due(old self, holdings_of(roots), involved)
       and (succeeds or (fails :over_memory_limit(_) and @is_out_of_room(old self, involved)))
   } else {
     fails and not (fails :over_memory_limit(_)) and identical(self, old self)
@@ -215,17 +228,26 @@ pub fn Simulator.controlled(
   if not gate.has_finite_angle() { fail :angle_not_finite }
   operands = controls + [target]
   @check_operands(operands)
-  if not @register.are_together(operands) { @merge(operands, roots) }
+  if not @register.are_together(operands) {
+    @merge(operands, roots)
+  } else if @should_collect(@register.amplitudes, @qubit_count()) {
+    _ = @collect_keeping(holdings_of(roots), operands)
+  }
+
   @register.apply(gate.matrix(), controls, target)
 }
 
-// Collects if the merge wouldn't fit, and only then, and refuses it if it still wouldn't.
+// Collects first if that's due, and refuses the merge if it still wouldn't fit.
 fn Simulator.merge(edit self, operands: [Qubit], roots: any Traced) fails Error {
   proved require every operand in operands { @has(operand) }
   claim @keeps_reachable(old self, holdings_of(roots), operands)
-  claim if (old self).can_merge(operands) { succeeds and identical(@totals, old @totals) }
+  claim if (old self).can_merge(operands) { succeeds }
+  claim if succeeds {
+    @load() == (old self).load_after_merging(operands) or @has_collected_since(old self)
+  }
+
   claim if fails { @has_collected_since(old self) and not @can_merge(operands) }
-  claim @collects_just_for_room(old self, holdings_of(roots), operands)
+  claim @collects_just_when_due(old self, holdings_of(roots), operands)
   claim succeeds or (fails :over_memory_limit(_) and @is_out_of_room(old self, operands))
   claim @merges_only(old self, operands)
   claim @spares_bystanders(old self, holdings_of(roots), operands)
@@ -233,8 +255,9 @@ fn Simulator.merge(edit self, operands: [Qubit], roots: any Traced) fails Error 
     every operand in operands { @register.shares_array(operands[0], operand) }
   }
 
-  if not @can_merge(operands) {
+  if @should_collect(@register.amplitudes_if_merged(operands), @qubit_count()) {
     _ = @collect_keeping(holdings_of(roots), operands)
+    proof groups.removals_never_enlarge_a_merge(old @register, @register, operands)
     if not @can_merge(operands) { fail :over_memory_limit(@memory_limit) }
   }
 
@@ -254,7 +277,7 @@ pub fn Simulator.cnot(edit self, control: Qubit, target: Qubit, roots: any Trace
 
   claim if succeeds { @register.shares_array(control, target) }
   claim if (old self).has(control) and (old self).has(target) and control != target {
-    @collects_just_for_room(old self, holdings_of(roots), [control, target])
+    @collects_just_when_due(old self, holdings_of(roots), [control, target])
       and (succeeds
         or (fails :over_memory_limit(_) and @is_out_of_room(old self, [control, target])))
   } else {
@@ -309,7 +332,7 @@ fn Simulator.collect_keeping(edit self, roots: Holdings, operands: [Qubit]) -> R
   claim @keeps_reachable(old self, roots, operands)
   claim @has_just_reachable(old self, roots, operands)
   claim @spares_groups_in_use(old self, roots, operands)
-  claim @register.joins_nothing(old @register)
+  claim @register.joins_nothing(old @register) and @register.keeps_homes(old @register)
   claim @totals.collections == old @totals.collections + 1 and @last_load == @load()
 
   // The sweep is the only way that it measures, and a sweep removes each qubit that it measures.
@@ -361,6 +384,14 @@ fn Simulator.fits(self, amplitudes: Int) -> Bool {
 // Returns what the load would be with this many amplitudes and qubits.
 fn Simulator.load_with(self, amplitudes: Int, qubit_count: Int) -> Int {
   amplitudes * bytes_per_amplitude + (qubit_count + @object_count()) * load_per_item
+}
+
+// Whether a call that would leave this many amplitudes and qubits has to collect first. None means
+// too many to count. Waiting for the load to double keeps the cost of tracing in step with the
+// program's own work, even if it abandons nothing.
+fn Simulator.should_collect(self, amplitudes: Int?, qubit_count: Int) -> Bool {
+  total = amplitudes else return true
+  not @fits(total) or @load_with(total, qubit_count) > max(small_load, 2 * @last_load)
 }
 
 fn Simulator.can_merge(self, operands: [Qubit]) -> Bool {
@@ -516,34 +547,50 @@ spec fn Simulator.has_collected_since(self, before: Simulator<Object>) -> Bool {
   @totals.collections > before.totals.collections
 }
 
+spec fn Simulator.has_collected_once_since(self, before: Simulator<Object>) -> Bool {
+  @totals.collections == before.totals.collections + 1
+}
+
 // Whether there has been no collection, and every qubit and object is still there.
 spec fn Simulator.has_lost_nothing(self, before: Simulator<Object>) -> Bool {
-  identical(@totals, before.totals) and identical(@objects, before.objects) and every qubit: Qubit {
-    if before.has(qubit) { @has(qubit) }
-  }
+  identical(@totals, before.totals)
+    and @last_load == before.last_load
+    and identical(@objects, before.objects)
+    and every qubit: Qubit {
+      if before.has(qubit) { @has(qubit) }
+    }
 }
 
 spec fn Simulator.has_room_for(self, operands: [Qubit]) -> Bool {
   16 * @register.total_after_merging(operands) <= @memory_limit
 }
 
-// Whether a gate made a full collection if its merge wouldn't have fitted, and otherwise none.
-spec fn Simulator.collects_just_for_room(
+spec fn Simulator.load_after_merging(self, operands: [Qubit]) -> Int {
+  16 * @register.total_after_merging(operands) + 256 * (@qubit_count() + @object_count())
+}
+
+// Whether a gate made one full collection if it would otherwise have passed the limit or both of
+// the load's bounds, and otherwise none.
+spec fn Simulator.collects_just_when_due(
   self,
   before: Simulator<Object>,
   roots: Holdings,
   operands: [Qubit],
 ) -> Bool {
-  if before.has_room_for(operands) {
+  if before.has_room_for(operands)
+      and not before.is_past_both_bounds(before.load_after_merging(operands)) {
     @has_lost_nothing(before)
   } else {
-    @has_collected_since(before) and @has_just_reachable(before, roots, operands)
+    @has_collected_once_since(before)
+      and @last_load <= @load()
+      and @has_just_reachable(before, roots, operands)
   }
 }
 
-// Whether a merge still doesn't fit after a collection, and no part of it has been made.
+// Whether a merge fits neither before nor after a collection, and no part of it has been made.
 spec fn Simulator.is_out_of_room(self, before: Simulator<Object>, operands: [Qubit]) -> Bool {
   @has_collected_since(before)
+    and not before.has_room_for(operands)
     and not @has_room_for(operands)
     and @register.joins_nothing(before.register)
 }

@@ -1,6 +1,6 @@
 import ./plain { is_close }
 
-// Under this limit nothing collects by itself, so a test needn't pass its roots.
+// Under this limit nothing collects until the load passes 1 MiB, so a small test needs no roots.
 const roomy = 1 << 30
 const largest_limit = 1 << 56
 

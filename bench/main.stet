@@ -90,11 +90,16 @@ fn round_trip(count: Int) {
 fn small_groups() {
   var sim = Simulator<Node>.new(1, 64 * small_jobs)
   var head: Ref? = none
+
+  // The other halves are held until the end, so that one collection removes them all.
+  var others = List<Qubit>()
   timed("make a million pairs, and a list that holds half of each", () => {
     for _ in 0..small_jobs {
-      qubit = sim.allocate(head)
+      qubit = sim.allocate(both(head, others))
+      other = sim.allocate(both((head, qubit), others))
+      others.push(other)
       sim.apply(:h, qubit)
-      sim.cnot(qubit, sim.allocate(both(head, qubit)), head)
+      sim.cnot(qubit, other, both(head, others))
       head = sim.store(Node { qubit, next: head })
     }
   })

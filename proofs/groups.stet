@@ -108,3 +108,43 @@ pub proof fn joins_only_after_removals(
     if collected.touches(operands, qubit) { before.touches(operands, qubit) }
   }
 }
+
+// So a merge that fits before a collection still fits after it.
+pub proof fn removals_never_enlarge_a_merge(before: Register, after: Register, operands: [Qubit]) {
+  require after.keeps_homes(before), every operand in operands { after.has(operand) }
+  claim after.total_after_merging(operands) <= before.total_after_merging(operands)
+
+  prove every id, group in after.groups {
+    before.groups.has(id) and is_what_is_left_of(group, before.groups[id], operands)
+  } by {
+    prove after.homes.get(group.members[0]) == id
+    prove every qubit in group.members { before.groups[id].members.has(qubit) }
+    pigeonhole(group.members, qubit => qubit, before.groups[id].members)
+  }
+
+  smaller_groups_sum_to_less(before.groups, after.groups, operands)
+}
+
+spec fn is_what_is_left_of(left: Group, whole: Group, operands: [Qubit]) -> Bool {
+  left.members.size <= whole.members.size
+    and left.state.size <= whole.state.size
+    and left.has_any(operands) == whole.has_any(operands)
+}
+
+proof fn smaller_groups_sum_to_less(
+  before: Map<GroupId, Group>,
+  after: Map<GroupId, Group>,
+  operands: [Qubit],
+) {
+  require every id, group in after {
+    before.has(id) and is_what_is_left_of(group, before[id], operands)
+  }
+
+  claim members_involved(after, operands) <= members_involved(before, operands)
+  claim amplitudes_uninvolved(after, operands) <= amplitudes_uninvolved(before, operands)
+  decreases after.size
+
+  if after.keys().last() is some(id) {
+    smaller_groups_sum_to_less(without(before, id), without(after, id), operands)
+  }
+}
