@@ -133,12 +133,18 @@ type Trial {
   model: Model,
   handles: Holder<Qubit, Ref>,
   held_padding: List<Ref> = [],
+
+  // Another simulator's handles. The roots and the objects all hold them, and the model never hears
+  // of them, so the two only agree if those make no difference.
+  foreign: Holder<Qubit, Ref>,
+
   rng: Rng,
 }
 
 fn Trial.real(self, holder: Holder<Int, Int>) -> Node {
-  held = holder.qubits.map(number => @handles.qubits[number])
-  Node { holder: Holder { qubits: held, objects: holder.objects.map(n => @handles.objects[n]) } }
+  held = holder.qubits.map(number => @handles.qubits[number]) + @foreign.qubits
+  objects = holder.objects.map(number => @handles.objects[number]) + @foreign.objects
+  Node { holder: Holder { qubits: held, objects } }
 }
 
 fn Trial.step(edit self) {
@@ -240,6 +246,24 @@ fn Trial.pad(edit self) {
   }
 }
 
+// Tries a foreign qubit and a foreign Ref in every call. A gate has it among live qubits.
+fn Trial.intrude(edit self) {
+  qubit = @rng.choice(@foreign.qubits) else return
+  ref = @rng.choice(@foreign.objects) else return
+  expect not @handles.qubits.has(qubit) and not @handles.objects.has(ref)
+  expect not @sim.has(qubit) and @sim.object(ref) is none
+
+  var operands = @rng.sample(@model.live(), @rng.below(3)).map(number => @handles.qubits[number])
+  operands.insert(@rng.below(operands.size + 1), qubit)
+  expect @sim.apply(:h, qubit) fails _
+  expect @sim.controlled(:h, operands[1..], operands[0], ()) fails _
+  expect @sim.measure(qubit) fails _
+  expect @sim.probability(qubit) fails _
+  expect @sim.joint_probability(operands.map(operand => (operand, true))) fails _
+  expect @sim.array_size(qubit) fails _
+  if operands.size == 2 { expect @sim.cnot(operands[0], operands[1], ()) fails _ }
+}
+
 fn Trial.compare(edit self) {
   expect @sim.totals == @model.totals and @sim.group_count() == @model.groups.size
   expect @sim.qubit_count() == @model.live().size
@@ -266,16 +290,23 @@ fn Trial.compare(edit self) {
   expect not @model.branches.is_empty()
 }
 
-fn run_trial(seed: Int, limit: Size, pads: Bool = false) -> Report {
+fn run_trial(
+  seed: Int,
+  limit: Size,
+  pads: Bool = false,
+  take foreign: Holder<Qubit, Ref> = Holder<Qubit, Ref> {},
+) -> Report {
   var trial = Trial {
     sim: Simulator<Node>.new(seed, limit),
     model: Model { limit },
     handles: Holder<Qubit, Ref> {},
+    foreign,
     rng: random.stream(seed, 99),
   }
 
   for _ in 0..60 {
     if pads and trial.rng.chance(0.1) { trial.pad() }
+    trial.intrude()
     trial.step()
     trial.compare()
   }
@@ -299,6 +330,21 @@ test "programs under a tight limit agree with the model, and reach every kind of
 test "a program whose load is near its bound agrees with the model" (seed: Int, limit: u8?) {
   set_time_limit(120s)
   _ = run_trial(seed, if limit is some(words) { 4 * Int(words) } else { 1 << 56 }, pads: true)
+}
+
+type SeedBit = Int where 0 <= it < 64
+
+// The other seed differs in just one bit, and its simulator makes as many handles as a program
+// does.
+test "another simulator's handles make no difference" (seed: Int, bit: SeedBit, limit: u8) {
+  set_time_limit(120s)
+  var other = Simulator<Node>.new(seed ^ (1 <<% bit), 1024), foreign = Holder<Qubit, Ref> {}
+  for _ in 0..max_qubits {
+    foreign.qubits.push(other.allocate(foreign))
+    foreign.objects.push(other.store(Node {}))
+  }
+
+  _ = run_trial(seed, 4 * Int(limit), pads: each(false, true), foreign: foreign)
 }
 
 // Entangles three qubits with three temporaries, collecting after each if `collects`, and carries
