@@ -1,7 +1,7 @@
 # Notes
 
 ## Open questions about the spec
-- **Should another simulator's handle be refused?** It isn't. Simulators number their handles alike, so a gate silently acts on whichever qubit has that number, and in the roots it keeps that qubit alive. A handle could carry its simulator's seed, but that would miss two simulators with the same seed. A full check needs a name from the caller, or access to the system's random numbers.
+None.
 
 ## Rules that must always hold
 1. The collector never measures or removes a qubit that my program can still reach.
@@ -12,9 +12,11 @@
 6. The arrays stay within the memory limit, and a merge is only refused after a collection has failed to make room.
 7. The same seed and the same calls give the same results.
 8. However large the limit is, what I've abandoned is collected before a call that takes roots lets the load pass both 1 MiB and twice what the last collection left. The load never causes a refusal.
+9. A foreign handle, which is one that was made by a simulator with a different seed, never reads, changes or keeps alive anything in my simulator.
 
 ## Other rules that a user would notice
 - A call collects once at most. A collection that ends in a refusal sets the load's next bound, as any other does.
+- If several of a call's qubits are bad, the first decides the error, and the controls come before the target. A bad angle comes before them all.
 - A call that's refused for memory has still collected. Any other refusal changes nothing.
 - A qubit that the program measures moves to an array of its own. Groups split in no other way, even if gates have disentangled them.
 - Any finite angle is accepted, however large.

@@ -47,7 +47,7 @@ demo/main.stet is a longer example, which teleports a qubit 100 times in 4 KB. R
 | `store(object)`, `object(ref)` | Puts an object in the heap, and reads or edits it by its `Ref`. |
 | `has(qubit)`, `array_size(qubit)`, `bytes_used()`, `qubit_count()`, `group_count()`, `object_count()` | Say what's there now. |
 
-A call fails with `:collected(qubit)`, `:repeated(qubit)`, `:angle_not_finite` or `:over_memory_limit(bytes)`.
+A call fails with `:collected(qubit)`, `:foreign(qubit)`, `:repeated(qubit)`, `:angle_not_finite` or `:over_memory_limit(bytes)`.
 
 ## When it collects
 A simulator's *load* is its arrays' bytes, plus 256 for each qubit and each stored object, abandoned or not. `allocate`, `controlled` and `cnot` collect first if the call would otherwise leave either of these:
@@ -64,7 +64,11 @@ The load never causes a refusal, and the limit and `bytes_used` count only the a
 - A function with qubits of its own takes `roots: any Traced` from its caller, and passes on `both(roots, mine)`, which copies nothing. The demo's `teleport` does.
 - For objects that are shared or form cycles, make a `Simulator<Node>`, `store` each Node, and link them by `Ref`. Unreachable objects are freed along with their qubits. Keep very long chains there too, since a plain recursive value is traced by recursion, and panics if it's millions deep.
 - Share parts by `Ref`, and not by `Frozen`, which is traced once for each path to it. A circuit that's doubled 28 times in that way takes 4 s to trace.
-- Use a `Qubit` or a `Ref` only with the simulator that made it. Nothing checks that, and another simulator takes it to mean one of its own.
+
+## Another simulator's handles
+A `Qubit` or a `Ref` is *foreign* to a simulator if it was made by one with a different seed. A call on a foreign qubit fails with `:foreign` and changes nothing, `has` is false for it, and `object` gives none for a foreign `Ref`. In the roots or in a stored object, a foreign handle is ignored. Handles from different seeds are never equal.
+
+**Simulators with the same seed aren't told apart.** That lets a copy use the handles that were made before it. But any other handle from a simulator with the same seed is taken to mean one of this simulator's own, so give each run a different seed.
 
 ## What a hidden measurement changes
 One run follows one hidden outcome. So after half of a Bell pair is collected, `probability` of the other half is 0 or 1, and it's the average over seeds that stays ½. `measure` has the same statistics as it would with no collector. To estimate a probability, repeat the whole run with different seeds. Copies of one simulator won't do, since they all draw the same outcomes.

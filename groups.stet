@@ -15,6 +15,9 @@ type Group { members: List<Qubit>, state: State }
 type GroupId = Size
 
 pub type Register {
+  // The simulator's seed, which goes in each handle.
+  pub readonly seed: Int,
+
   page_bits: PageBits,
   groups: Map<GroupId, Group> = Map(),
   homes: Map<Qubit, GroupId> = Map(),
@@ -32,16 +35,16 @@ pub type Register {
     are_distinct(group.members) and every qubit in group.members { @homes.get(qubit) == id }
   }
   claim every id, _ in @groups { id < @next_group }
-  claim every qubit, _ in @homes { qubit.number < @next_qubit }
+  claim every qubit, _ in @homes { qubit.seed == @seed and qubit.number < @next_qubit }
 
 fn Group.bit_of(self, qubit: Qubit) -> Bit {
   @members.find(qubit) else panic("a qubit is a member of its home group")
 }
 
-pub fn Register.new(page_bits: PageBits) -> Register {
-  claim result.amplitudes == 0
+pub fn Register.new(seed: Int, page_bits: PageBits) -> Register {
+  claim result.seed == seed and result.amplitudes == 0
 
-  Register { page_bits }
+  Register { seed, page_bits }
 }
 
 pub fn Register.has(self, qubit: Qubit) -> Bool { @homes.has(qubit) }
@@ -66,14 +69,14 @@ pub fn Register.allocate(edit self) -> Qubit {
     if (old self).has(other) { @keeps_array_of(old self, other) }
   }
 
-  qubit = Qubit { number: @next_qubit }
+  qubit = Qubit { seed: @seed, number: @next_qubit }
   @next_qubit += 1
   @add_alone(qubit, false)
   qubit
 }
 
 fn Register.add_alone(edit self, qubit: Qubit, value: Bool) {
-  proved require qubit.number < @next_qubit, not @has(qubit)
+  proved require qubit.seed == @seed, qubit.number < @next_qubit, not @has(qubit)
 
   @groups[@next_group] = Group { members: [qubit], state: State(value, @page_bits) }
   @homes[qubit] = @next_group

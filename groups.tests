@@ -15,7 +15,7 @@ fn Register.entangled(edit self, count: Int) -> List<Qubit> {
 }
 
 test "qubits that haven't interacted have separate arrays" {
-  var register = Register(2)
+  var register = Register(1, 2)
   pair = register.entangled(2)
   triple = register.entangled(3)
   expect register.array_size(pair[0]) == 4 and register.array_size(triple[2]) == 8
@@ -25,7 +25,7 @@ test "qubits that haven't interacted have separate arrays" {
 }
 
 test "a merge keeps each qubit's state, whichever group is the larger" {
-  var register = Register(2)
+  var register = Register(1, 2)
   control = register.entangled(each(1, 3))[0]
   pair = [register.allocate(), register.allocate()]
   register.apply(Gate.x.matrix(), [], pair[1])
@@ -36,7 +36,7 @@ test "a merge keeps each qubit's state, whichever group is the larger" {
 }
 
 test "a measured qubit leaves its group, and its partners agree with it" (seed: Int) {
-  var register = Register(2), rng = random.new(seed)
+  var register = Register(1, 2), rng = random.new(seed)
   triple = register.entangled(3)
   outcome = register.measure(triple[1], edit rng)
   expect triple.map(qubit => register.array_size(qubit)) == [4, 2, 4] and register.amplitudes == 6
@@ -45,7 +45,7 @@ test "a measured qubit leaves its group, and its partners agree with it" (seed: 
 }
 
 test "a sweep halves the array once for each qubit that isn't held" (seed: Int) {
-  var register = Register(2), rng = random.new(seed)
+  var register = Register(1, 2), rng = random.new(seed)
   chain = register.entangled(5)
   swept = register.sweep(Set.of([chain[1], chain[3]]), edit rng)
   expect swept == Swept { measured_qubits: 3 }
@@ -55,7 +55,7 @@ test "a sweep halves the array once for each qubit that isn't held" (seed: Int) 
 }
 
 test "a sweep draws nothing for a group that's wholly held or wholly unreachable" {
-  var register = Register(2), rng = random.new(1), unused = random.new(1)
+  var register = Register(1, 2), rng = random.new(1), unused = random.new(1)
   _ = register.entangled(4)
   kept = register.entangled(3)
   _ = register.allocate()

@@ -6,13 +6,18 @@ part proofs/objects
 import ./handles { Qubit, Ref }
 import ./tracing { Holdings, Traced, holdings_of }
 
-pub type Objects<Object: Traced + Owned> { stored: Map<Ref, Object>, next_ref: Size }
-  claim every ref, _ in @stored { ref.number < @next_ref }
+// `seed` is the simulator's, and goes in each handle.
+pub type Objects<Object: Traced + Owned> {
+  pub readonly seed: Int,
+  stored: Map<Ref, Object>,
+  next_ref: Size,
+}
+  claim every ref, _ in @stored { ref.seed == @seed and ref.number < @next_ref }
 
 // What a search from the roots found.
 pub data Marks { held: Set<Qubit>, unreached: Set<Ref> }
 
-pub fn Objects.new() -> Objects<Object> { Objects { stored: Map(), next_ref: 0 } }
+pub fn Objects.new(seed: Int) -> Objects<Object> { Objects { seed, stored: Map(), next_ref: 0 } }
 
 pub fn Objects.count(self) -> Size { @stored.size }
 
@@ -21,7 +26,7 @@ pub fn Objects.store(edit self, take object: Object) -> Ref {
   claim @has(result) and not (old self).has(result)
   claim every other: Ref { other == result or @keeps_object(old self, other) }
 
-  ref = Ref { number: @next_ref }
+  ref = Ref { seed: @seed, number: @next_ref }
   @next_ref += 1
   @stored[ref] = object
   ref

@@ -1,6 +1,6 @@
 data Node { qubit: Qubit, links: List<Ref> = [] }
 
-fn qubit(number: Size) -> Qubit { Qubit { number } }
+fn qubit(number: Size) -> Qubit { Qubit { seed: 1, number } }
 
 fn Objects.collect(edit self, roots: any Traced) -> Set<Qubit> {
   marks = @mark(holdings_of(roots))
@@ -9,7 +9,7 @@ fn Objects.collect(edit self, roots: any Traced) -> Set<Qubit> {
 }
 
 test "a cycle is kept while a root leads to it, and freed once none does" {
-  var objects = Objects<Node>.new()
+  var objects = Objects<Node>.new(1)
   first = objects.store(Node { qubit: qubit(1) })
   second = objects.store(Node { qubit: qubit(2), links: [first] })
   if edit objects.get(first) is some(node) { node.links.push(second) }
@@ -18,7 +18,7 @@ test "a cycle is kept while a root leads to it, and freed once none does" {
 }
 
 test "a reference to a freed object leads nowhere, even after more are stored" {
-  var objects = Objects<Node>.new()
+  var objects = Objects<Node>.new(1)
   stale = objects.store(Node { qubit: qubit(1) })
   _ = objects.collect(())
   _ = objects.store(Node { qubit: qubit(2) })
@@ -26,7 +26,7 @@ test "a reference to a freed object leads nowhere, even after more are stored" {
 }
 
 test "a long chain doesn't use up the stack" {
-  var objects = Objects<Node>.new()
+  var objects = Objects<Node>.new(1)
   var head = objects.store(Node { qubit: qubit(0) })
   for number in 1..100_000 {
     head = objects.store(Node { qubit: qubit(number), links: [head] })
@@ -37,9 +37,10 @@ test "a long chain doesn't use up the stack" {
 
 test "every graph of three objects is marked as its paths say" {
   for edges in 0..512 {
-    var objects = Objects<Node>.new()
+    var objects = Objects<Node>.new(1)
     for source in 0..3 {
-      links = [0, 1, 2].filter(to => has_edge(edges, source, to)).map(to => Ref { number: to })
+      links =
+        [0, 1, 2].filter(to => has_edge(edges, source, to)).map(to => Ref { seed: 1, number: to })
       _ = objects.store(Node { qubit: qubit(source), links })
     }
 
@@ -49,7 +50,8 @@ test "every graph of three objects is marked as its paths say" {
         or (has_edge(edges, 0, 3 - to) and has_edge(edges, 3 - to, to))
     })
 
-    expect objects.collect(Ref { number: 0 }) == Set.of(reachable.map(number => qubit(number)))
+    expect objects.collect(Ref { seed: 1, number: 0 })
+      == Set.of(reachable.map(number => qubit(number)))
     expect objects.count() == reachable.size
   }
 }

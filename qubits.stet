@@ -41,6 +41,7 @@ const small_load = 1 << 20
 // Why a call was refused.
 pub type Error =
   | collected(Qubit)  // The qubit was missing from the roots of an earlier call.
+  | foreign(Qubit)    // The qubit was made by a simulator with a different seed.
   | repeated(Qubit)   // The call was given the same qubit twice.
   | angle_not_finite
   | over_memory_limit(Size)  // The arrays wouldn't fit in this many bytes, even after a collection.
@@ -49,6 +50,7 @@ Error is Shown {
   fn text(self) -> Text {
     match self {
       :collected(qubit) => "qubit {qubit.number} was collected, since no root led to it"
+      :foreign(qubit) => "qubit {qubit.number} belongs to another simulator"
       :repeated(qubit) => "qubit {qubit.number} was given twice"
       :angle_not_finite => "the gate's angle isn't a finite number"
       :over_memory_limit(bytes) => "the qubits in use need more than memory_limit, {bytes} bytes"
@@ -136,8 +138,8 @@ pub fn Simulator.new(seed: Int, memory_limit: Size) -> Simulator<Object> {
 
   Simulator {
     memory_limit,
-    register: Register(default_page_bits),
-    objects: Objects<Object>.new(),
+    register: Register(seed, default_page_bits),
+    objects: Objects<Object>.new(seed),
     visible_draws: random.stream(seed, visible_stream),
     hidden_draws: random.stream(seed, hidden_stream),
     totals: Report {},
@@ -315,7 +317,8 @@ pub fn Simulator.joint_probability(self, outcome: [(Qubit, Bool)]) -> F64 fails 
 // Moves an object into the heap. It stays for as long as the roots lead to a Ref to it.
 pub fn Simulator.store(edit self, take object: Object) -> Ref { @objects.store(object) }
 
-// Returns an object to read or edit in place, or none if it has been collected.
+// Returns an object to read or edit in place, or none if it has been collected, or if the Ref was
+// made by a simulator with a different seed.
 pub fn Simulator.object(self, ref: Ref) -> edit Object? { try @objects.get(ref) }
 
 // Removes every qubit and object that the roots don't lead to.
@@ -356,7 +359,7 @@ fn Simulator.collect_keeping(edit self, roots: Holdings, operands: [Qubit]) -> R
   report
 }
 
-// Returns false once a qubit has been collected.
+// Returns false once a qubit has been collected, and for one from a simulator with another seed.
 pub fn Simulator.has(self, qubit: Qubit) -> Bool { @register.has(qubit) }
 
 // Returns the number of amplitudes in the array of this qubit's group.
@@ -401,6 +404,7 @@ fn Simulator.can_merge(self, operands: [Qubit]) -> Bool {
 }
 
 fn Simulator.check_live(self, qubit: Qubit) fails Error {
+  if qubit.seed != @register.seed { fail :foreign(qubit) }
   if not @has(qubit) { fail :collected(qubit) }
 }
 

@@ -208,8 +208,9 @@ test "a survivor keeps its state through thousands of collections" {
 }
 
 test "each error has a message" {
-  qubit = Qubit { number: 3 }
+  qubit = Qubit { seed: 1, number: 3 }
   expect "{Error.collected(qubit)}" == "qubit 3 was collected, since no root led to it"
+  expect "{Error.foreign(qubit)}" == "qubit 3 belongs to another simulator"
   expect "{Error.repeated(qubit)}" == "qubit 3 was given twice"
   expect "{Error.angle_not_finite}" == "the gate's angle isn't a finite number"
   expect "{Error.over_memory_limit(64)}"

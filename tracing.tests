@@ -1,4 +1,4 @@
-fn qubit(number: Size) -> Qubit { Qubit { number } }
+fn qubit(number: Size) -> Qubit { Qubit { seed: 1, number } }
 
 fn numbers_in(value: any Traced) -> List<Int> {
   holdings_of(value).qubits.map(found => Int(found.number))
@@ -17,8 +17,8 @@ test "values without handles hold nothing" {
 
 test "records, variants and optionals are traced to any depth" {
   tree = Tree.branch("top", [:empty, :leaf(qubit(2)), :branch("inner", [:leaf(qubit(3))])])
-  lab = Lab { name: "north", runs: 9, spare: qubit(1), tree, partner: Ref { number: 7 } }
-  expect numbers_in(lab) == [1, 2, 3] and holdings_of(lab).refs == [Ref { number: 7 }]
+  lab = Lab { name: "north", runs: 9, spare: qubit(1), tree, partner: Ref { seed: 1, number: 7 } }
+  expect numbers_in(lab) == [1, 2, 3] and holdings_of(lab).refs == [Ref { seed: 1, number: 7 }]
   expect numbers_in(Lab { ..lab, spare: none }) == [2, 3]
   expect numbers_in(Borrower { lab, extra: [qubit(4)] }) == [1, 2, 3, 4]
 }
@@ -35,7 +35,7 @@ test "every container is traced, including a map's keys" {
 // Holds one handle of each kind, so that a container which lost either would show it.
 data Item { qubit: Qubit, ref: Ref }
 
-fn item(number: Size) -> Item { Item { qubit: qubit(number), ref: Ref { number } } }
+fn item(number: Size) -> Item { Item { qubit: qubit(number), ref: Ref { seed: 1, number } } }
 
 // Whether a value holds the handles of just the first `count` items, each once.
 fn holds_items(value: any Traced, count: Int) -> Bool {

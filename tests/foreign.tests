@@ -8,8 +8,32 @@ test "another simulator's qubit is refused by every call" {
   var first = Simulator.new(1, gibibyte), second = Simulator.new(2, gibibyte)
   a = first.allocate(())
   b = second.allocate(())
-  expect second.apply(:x, a) fails _
+  expect second.apply(:x, a) fails :foreign(a)
+  expect second.cnot(a, b, ()) fails :foreign(a)
+  expect second.cnot(b, a, ()) fails :foreign(a)
+  expect second.measure(a) fails :foreign(a)
+  expect second.probability(a) fails :foreign(a)
+  expect second.joint_probability([(b, false), (a, false)]) fails :foreign(a)
+  expect second.array_size(a) fails :foreign(a)
   expect a != b and not second.has(a) and second.probability(b) == 0.0
+
+  var twin = copy first
+  twin.apply(:x, a)
+  expect twin.probability(a) == 1.0
+}
+
+test "if several qubits are bad, the first decides the error" {
+  var first = Simulator.new(1, gibibyte), second = Simulator.new(2, gibibyte)
+  foreign = first.allocate(())
+  gone = second.allocate(())
+  live = second.allocate(())
+  first.collect(())  // It's foreign to the second, whatever has become of it in the first.
+  second.collect(live)
+  expect second.cnot(foreign, gone, ()) fails :foreign(foreign)
+  expect second.cnot(gone, foreign, ()) fails :collected(gone)
+  expect second.cnot(foreign, foreign, ()) fails :foreign(foreign)
+  expect second.controlled(:x, [live, live], foreign, ()) fails :repeated(live)
+  expect second.controlled(:x, [live, foreign], live, ()) fails :foreign(foreign)
 }
 
 test "another simulator's handles keep nothing alive in the roots" {

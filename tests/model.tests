@@ -255,13 +255,15 @@ fn Trial.intrude(edit self) {
 
   var operands = @rng.sample(@model.live(), @rng.below(3)).map(number => @handles.qubits[number])
   operands.insert(@rng.below(operands.size + 1), qubit)
-  expect @sim.apply(:h, qubit) fails _
-  expect @sim.controlled(:h, operands[1..], operands[0], ()) fails _
-  expect @sim.measure(qubit) fails _
-  expect @sim.probability(qubit) fails _
-  expect @sim.joint_probability(operands.map(operand => (operand, true))) fails _
-  expect @sim.array_size(qubit) fails _
-  if operands.size == 2 { expect @sim.cnot(operands[0], operands[1], ()) fails _ }
+  expect @sim.apply(:h, qubit) fails :foreign(qubit)
+  expect @sim.controlled(:h, operands[1..], operands[0], ()) fails :foreign(qubit)
+  expect @sim.measure(qubit) fails :foreign(qubit)
+  expect @sim.probability(qubit) fails :foreign(qubit)
+  expect @sim.joint_probability(operands.map(operand => (operand, true))) fails :foreign(qubit)
+  expect @sim.array_size(qubit) fails :foreign(qubit)
+  if operands.size == 2 {
+    expect @sim.cnot(operands[0], operands[1], ()) fails :foreign(qubit)
+  }
 }
 
 fn Trial.compare(edit self) {
