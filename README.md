@@ -82,6 +82,7 @@ These are proved, for calls that return:
 - Between calls, `bytes_used` is 16 bytes for each amplitude that's stored, and is no more than the limit that you gave.
 - `allocate`, `controlled` and `cnot` make one full collection just when the limit or the load calls for it, and otherwise none. If one of them succeeds and leaves the load above both bounds, all that's left is reachable. They're only refused for memory if there was no room before that collection and there's none after it. A gate with invalid arguments is refused, and changes nothing.
 - The figure that the load is compared with starts at 0, and only a collection changes it. After `collect` or `allocate` it's just the load that the collection left. After a gate it's no more than the load that the gate left, and that it leaves out the merge is only tested.
+- Each handle has the seed that you gave its simulator. `has` is false for a foreign qubit, `object` gives none for a foreign `Ref`, and a call fails with `:foreign` when its first bad argument is a foreign qubit. Only a simulator's own handles count in what's reachable, so foreign ones keep nothing alive.
 - Only `measure` draws from the program's generator, and it never draws from the collector's.
 
 Those proofs stop in three places. They take as given which handles are inside one value, such as the roots or an object. They count the amplitudes, and don't say what a gate, a merge or a measurement makes of their values, or that a measurement keeps the right half. And they don't see spare room, the allocator, or what's held while a call runs. So these are only tested:
@@ -91,7 +92,7 @@ Those proofs stop in three places. They take as given which handles are inside o
 - Measurements have their true chances, and hidden and visible ones are independent of each other, over 2,000 seeds. They're also independent of the generators that you make from the same seed with `random.new` or `random.stream`. The same seed gives the same results, on one core or several.
 - A merge or a removal reserves just the room that it needs, and what a removal frees can be used again. test/memory.sh refills a limit of 256 MB after each kind of removal, and the process's peak has to stay within 32 MB of it.
 - Garbage doesn't swell the process. test/memory.sh abandons five million qubits under a limit of 64 MiB, and the peak has to stay under 32 MB.
-- The reports' counts are right. Random programs are compared with a model that keeps every qubit, both under tight limits and with the load near its bound.
+- The reports' counts are right. Random programs are compared with a model that keeps every qubit, under tight limits, with the load near its bound, and with foreign handles in every root and object.
 
 Index and overflow checks that aren't proved are made at run time, so it's not proved that no call panics.
 

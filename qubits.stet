@@ -97,6 +97,10 @@ pub type Simulator<Object: Traced + Owned = ()> {
   claim @register.amplitudes * bytes_per_amplitude <= @memory_limit
   claim every pub method except [object] { @memory_limit == old @memory_limit }
 
+  // Its qubits and its objects all have the seed that it was given.
+  claim @objects.seed == @register.seed
+  claim every pub method except [object] { @seed() == (old self).seed() }
+
   // The first four may collect, and `object` only lends an object. No other call can lose a qubit.
   claim every pub method except [allocate, controlled, cnot, collect, object] {
     every qubit: Qubit { @has(qubit) == (old self).has(qubit) }
@@ -134,7 +138,7 @@ const hidden_stream = visible_stream - 1
 // The seed decides every measurement, both the program's and the collector's. The limit is on the
 // bytes of all the arrays together, and a group of n qubits takes 16 * 2^n of them.
 pub fn Simulator.new(seed: Int, memory_limit: Size) -> Simulator<Object> {
-  claim result.memory_limit == memory_limit and result.last_load == 0
+  claim result.memory_limit == memory_limit and result.seed() == seed and result.last_load == 0
 
   Simulator {
     memory_limit,
@@ -152,7 +156,7 @@ pub fn Simulator.new(seed: Int, memory_limit: Size) -> Simulator<Object> {
 pub fn Simulator.allocate(edit self, roots: any Traced) -> Qubit fails Error {
   claim @keeps_reachable(old self, holdings_of(roots), [])
   claim @spares_groups_in_use(old self, holdings_of(roots), [])
-  claim if succeeds { @register.array_size(result) == 2 }
+  claim if succeeds { result.seed == @seed() and @register.array_size(result) == 2 }
   claim if succeeds { @piles_up_no_garbage(old self, holdings_of(roots), [result]) }
   claim if fails {
     (fails :over_memory_limit(_))
@@ -189,6 +193,7 @@ pub fn Simulator.allocate(edit self, roots: any Traced) -> Qubit fails Error {
 // Applies a gate to one qubit. That needs no memory, so it never collects.
 pub fn Simulator.apply(edit self, gate: Gate, target: Qubit) fails Error {
   claim succeeds == (gate.has_finite_angle() and (old self).has(target))
+  claim (fails :foreign(target)) == (gate.has_finite_angle() and target.seed != @seed())
   claim if fails { identical(self, old self) }
   claim @has_lost_nothing(old self) and @register.keeps_arrays_apart_from(old @register, [target])
 
@@ -225,6 +230,11 @@ pub fn Simulator.controlled(
       and (succeeds or (fails :over_memory_limit(_) and @is_out_of_room(old self, involved)))
   } else {
     fails and not (fails :over_memory_limit(_)) and identical(self, old self)
+  }
+
+  claim every qubit: Qubit {
+    (fails :foreign(qubit))
+      == (gate.has_finite_angle() and (old self).is_first_foreign(involved, qubit))
   }
 
   if not gate.has_finite_angle() { fail :angle_not_finite }
@@ -286,12 +296,16 @@ pub fn Simulator.cnot(edit self, control: Qubit, target: Qubit, roots: any Trace
     fails and not (fails :over_memory_limit(_)) and identical(self, old self)
   }
 
+  claim (fails :foreign(control)) == (control.seed != @seed())
+  claim if (old self).has(control) { (fails :foreign(target)) == (target.seed != @seed()) }
+
   @controlled(:x, [control], target, roots)
 }
 
 // Measures a qubit, and returns true for 1. The qubit keeps that value, in an array of its own.
 pub fn Simulator.measure(edit self, qubit: Qubit) -> Bool fails Error {
   claim succeeds == (old self).has(qubit)
+  claim (fails :foreign(qubit)) == (qubit.seed != @seed())
   claim if fails { identical(self, old self) }
   claim @has_lost_nothing(old self) and @register.keeps_arrays_apart_from(old @register, [qubit])
   claim identical(@hidden_draws, old @hidden_draws)
@@ -305,21 +319,36 @@ pub fn Simulator.measure(edit self, qubit: Qubit) -> Bool fails Error {
 // Careful: that's the chance given the hidden outcomes so far, so a collection can change it. It's
 // the average over seeds that a collection leaves alone, and so the statistics of `measure`.
 pub fn Simulator.probability(self, qubit: Qubit) -> F64 fails Error {
+  claim (fails :foreign(qubit)) == (qubit.seed != @seed())
+
   @joint_probability([(qubit, true)])
 }
 
 // Like `probability`, for the chance that each of several qubits would have its value.
 pub fn Simulator.joint_probability(self, outcome: [(Qubit, Bool)]) -> F64 fails Error {
+  claim every qubit: Qubit {
+    (fails :foreign(qubit)) == @is_first_foreign(outcome.map(((asked, _)) => asked), qubit)
+  }
+
   @check_operands(outcome.map(((qubit, _)) => qubit))
   @register.probability(outcome)
 }
 
 // Moves an object into the heap. It stays for as long as the roots lead to a Ref to it.
-pub fn Simulator.store(edit self, take object: Object) -> Ref { @objects.store(object) }
+pub fn Simulator.store(edit self, take object: Object) -> Ref {
+  claim result.seed == @seed()
+
+  @objects.store(object)
+}
 
 // Returns an object to read or edit in place, or none if it has been collected, or if the Ref was
 // made by a simulator with a different seed.
 pub fn Simulator.object(self, ref: Ref) -> edit Object? { try @objects.get(ref) }
+
+// A function that lends a place can't have claims of its own.
+pub proof fn foreign_ref_finds_nothing<Object: Traced + Owned>(sim: Simulator<Object>, ref: Ref) {
+  claim if ref.seed != sim.seed() { sim.object(ref) is none }
+}
 
 // Removes every qubit and object that the roots don't lead to.
 pub fn Simulator.collect(edit self, roots: any Traced) -> ignorable Report {
@@ -328,6 +357,12 @@ pub fn Simulator.collect(edit self, roots: any Traced) -> ignorable Report {
   claim @spares_groups_in_use(old self, holdings_of(roots), [])
   claim @last_load == @load()
 
+  // Foreign handles keep nothing alive.
+  claim if @are_all_foreign(holdings_of(roots)) {
+    (every qubit: Qubit { not @has(qubit) }) and every ref: Ref { not @objects.has(ref) }
+  }
+
+  proof objects.foreign_refs_lead_nowhere(@objects, holdings_of(roots))
   @collect_keeping(holdings_of(roots), [])
 }
 
@@ -360,10 +395,16 @@ fn Simulator.collect_keeping(edit self, roots: Holdings, operands: [Qubit]) -> R
 }
 
 // Returns false once a qubit has been collected, and for one from a simulator with another seed.
-pub fn Simulator.has(self, qubit: Qubit) -> Bool { @register.has(qubit) }
+pub fn Simulator.has(self, qubit: Qubit) -> Bool {
+  claim if qubit.seed != @seed() { not result }
+
+  @register.has(qubit)
+}
 
 // Returns the number of amplitudes in the array of this qubit's group.
 pub fn Simulator.array_size(self, qubit: Qubit) -> Size fails Error {
+  claim (fails :foreign(qubit)) == (qubit.seed != @seed())
+
   @check_live(qubit)
   @register.array_size(qubit)
 }
@@ -411,6 +452,9 @@ fn Simulator.check_live(self, qubit: Qubit) fails Error {
 fn Simulator.check_operands(self, operands: [Qubit]) fails Error {
   claim succeeds == @are_valid(operands)
   claim never (fails :over_memory_limit(_))
+  claim every qubit: Qubit {
+    (fails :foreign(qubit)) == @is_first_foreign(operands, qubit)
+  }
 
   var seen = Set<Qubit>()
   for k, qubit in operands {
@@ -423,6 +467,19 @@ fn Simulator.check_operands(self, operands: [Qubit]) fails Error {
 }
 
 // The rest is only for the claims.
+
+spec fn Simulator.seed(self) -> Int { @register.seed }
+
+spec fn Simulator.are_all_foreign(self, found: Holdings) -> Bool {
+  (every qubit in found.qubits { qubit.seed != @seed() })
+    and every ref in found.refs { ref.seed != @seed() }
+}
+
+// Whether this is a foreign operand, and nothing is wrong with those before it.
+spec fn Simulator.is_first_foreign(self, operands: [Qubit], qubit: Qubit) -> Bool {
+  qubit.seed != @seed()
+    and any k in 0..operands.size { operands[k] == qubit and @are_valid(operands[..k]) }
+}
 
 // Whether these qubits are all live, and all different.
 spec fn Simulator.are_valid(self, operands: [Qubit]) -> Bool {

@@ -64,3 +64,21 @@ proof fn end_of_path_is_reached<Object: Traced + Owned>(
 
   claim every ref in objects.holdings_at(roots, chain.refs).refs { objects.reaches_ref(roots, ref) }
 }
+
+// No path can start at a foreign reference, so the roots reach just what they hold themselves.
+pub proof fn foreign_refs_lead_nowhere<Object: Traced + Owned>(
+  objects: Objects<Object>,
+  roots: Holdings,
+) {
+  claim if every ref in roots.refs { ref.seed != objects.seed } {
+    every chain: Chain {
+      if objects.is_path(roots, chain.refs) { chain.refs.size == 0 }
+    }
+  }
+
+  prove every chain: Chain {
+    if chain.refs.size > 0 and objects.is_path(roots, chain.refs) {
+      roots.refs.has(chain.refs[0]) and chain.refs[0].seed == objects.seed
+    }
+  }
+}
