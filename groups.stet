@@ -232,6 +232,11 @@ fn Register.absorb(edit self, home: GroupId, id: GroupId) {
   @amplitudes += group.state.size
   prove @amplitudes == amplitudes_in(@groups)
 
+  // The joined group has the members of both. The proof of `homes` is slow without this.
+  prove every qubit, was in old @homes {
+    if was == home or was == id { @groups[home].members.has(qubit) }
+  }
+
   for k, qubit in joining.members {
     invariant @homes.size == old @homes.size
     invariant every other: Qubit {
