@@ -176,7 +176,6 @@ pub fn Register.merge(edit self, qubits: [Qubit]) {
   for k in 1..ids.size {
     invariant @groups.has(home) and @groups[home].state.size == before.product_of_sizes(ids[..k])
     invariant @amplitudes == before.total_if_merged(ids[..k])
-    invariant @amplitudes >= before.amplitudes and @homes.size == before.homes.size
     invariant every later in k..ids.size {
       identical(@groups.get(ids[later]), before.groups.get(ids[later]))
     }

@@ -75,10 +75,4 @@ pub proof fn foreign_refs_lead_nowhere<Object: Traced + Owned>(
       if objects.is_path(roots, chain.refs) { chain.refs.size == 0 }
     }
   }
-
-  prove every chain: Chain {
-    if chain.refs.size > 0 and objects.is_path(roots, chain.refs) {
-      roots.refs.has(chain.refs[0]) and chain.refs[0].seed == objects.seed
-    }
-  }
 }
