@@ -106,8 +106,8 @@ Arrays are kept in pages of 256 KB, so they grow and halve without a second copy
 | Merging in a new qubit | 0.1 s | 1 s |
 | The process's peak memory | 2% over the limit | 2% over the limit |
 
-A gate on a small group takes 40 to 100 ns, and collecting a million qubits from a million pairs takes 0.6 s.
+A gate on a small group takes 40 to 100 ns, and collecting a million qubits from a million pairs takes 0.7 s.
 
-Set the limit to what the machine can spare. Abandoned qubits slow every gate on their group until they're collected, but the load bounds them, so 1,000 entangled temporaries take 0.4 ms with a limit of 1 KiB, and 8 ms with 1 GiB. The bound stays high until the next collection, so call `collect` when you've finished with a large state. Each collection traces all of the roots and visits every group, which takes about 10 ms for 100,000 qubits.
+Set the limit to what the machine can spare. Abandoned qubits slow every gate on their group until they're collected, but the load bounds them, so 1,000 entangled temporaries take 0.4 ms with a limit of 1 KiB, and 8 ms with 1 GiB. The bound stays high until the next collection, so call `collect` when you've finished with a large state. Each collection traces all of the roots and visits every group, which takes about 10 ms for 100,000 qubits. A program that holds all that it makes pays for that each time its load doubles, which is about half of the 1.5 s that it takes to build a million pairs.
 
-The limit counts only amplitudes. Each group also takes a few hundred bytes of bookkeeping, which the load allows for, so five million abandoned check qubits peak at 3 MB. But an object counts as 256 bytes whatever its size, so call `collect` now and then if you abandon large ones, or store many with no call that takes roots. The allocator also rounds up some arrays that are smaller than a page, so that 256 MB of 9-qubit groups take 320 MB in all. It keeps what a collection frees for the next arrays, so don't expect the process to shrink. Scattered survivors can stop it from reusing that: filling 256 MB with groups of one size after another, and keeping one group in 100, reached 650 MB.
+The limit counts only amplitudes. Each group also takes a few hundred bytes of bookkeeping, which the load allows for, so five million abandoned check qubits peak at 3 MB. But an object counts as 256 bytes whatever its size, so call `collect` now and then if you abandon large ones, or store many with no call that takes roots. The allocator also rounds up some arrays that are smaller than a page, so that 256 MB of 9-qubit groups take 340 MB in all. It keeps what a collection frees for the next arrays, so don't expect the process to shrink. Scattered survivors can stop it from reusing that: filling 256 MB with groups of one size after another, and keeping one group in 100, reached about 600 MB.
