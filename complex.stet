@@ -1,6 +1,8 @@
-// Complex numbers, with only the operations that gates need.
+// Complex numbers, with only the operations that gates and observables need.
 
 pub data Complex { re: F64, im: F64 = 0.0 }
+
+pub Complex is vector
 
 pub const zero = Complex { re: 0.0 }
 pub const one = Complex { re: 1.0 }

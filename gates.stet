@@ -15,6 +15,9 @@ pub type Gate =
   | ry(F64)
   | rz(F64)
 
+// An operator whose values are 1 and -1. It has the same matrix as the gate of its name.
+pub type Pauli = x | y | z
+
 // A unitary matrix, as its two rows.
 pub type Matrix = [[Complex; 2]; 2]
 

@@ -4,7 +4,7 @@
 part proofs/groups
 
 import random { Rng }
-import ./gates { Matrix }
+import ./gates { Matrix, Pauli }
 import ./handles { Qubit }
 import ./state { Bit, PageBits, State }
 
@@ -294,6 +294,25 @@ pub fn Register.probability(self, outcome: [(Qubit, Bool)]) -> F64 {
   }
 
   chance
+}
+
+// Returns the expectation value of a product of Pauli operators. Like chances, the groups' values
+// multiply.
+pub fn Register.expectation(self, factors: [(Qubit, Pauli)]) -> F64 {
+  var product = 1.0
+  for home, part in factors.group_by(((qubit, _)) => @homes[qubit]) {
+    group = @groups[home]
+    var flips = 0, signs = 0
+    for _, (qubit, pauli) in part {
+      bit = group.bit_of(qubit)
+      flips |= Int(pauli is :x | :y) << bit
+      signs |= Int(pauli is :y | :z) << bit
+    }
+
+    product *= group.state.expectation(flips, signs)
+  }
+
+  product
 }
 
 // What the collector did. It doesn't say how any hidden measurement came out.

@@ -3,7 +3,7 @@
 // calls nothing of the package's.
 
 import math { pi }
-import ./gates { Gate }
+import ./gates { Gate, Pauli }
 
 pub data Amplitude { re: F64, im: F64 }
 
@@ -12,6 +12,8 @@ pub Amplitude is vector
 pub fn Amplitude.times(self, other: Amplitude) -> Amplitude {
   Amplitude { re: @re * other.re - @im * other.im, im: @re * other.im + @im * other.re }
 }
+
+pub fn Amplitude.conjugate(self) -> Amplitude { Amplitude { re: @re, im: -@im } }
 
 pub fn Amplitude.weight(self) -> F64 { @re * @re + @im * @im }
 
@@ -91,4 +93,23 @@ pub fn probability(state: [Amplitude], outcome: [(Int, Bool)]) -> F64 {
 pub fn collapsed(state: [Amplitude], bit: Int, value: Bool) -> List<Amplitude> {
   length = probability(state, [(bit, value)]).sqrt()
   List.filled_by(state.size, k => if is_set(k, bit) == value { state[k] / length } else { nought })
+}
+
+// Applies each operator to a copy of the state, and returns the copy's inner product with it.
+pub fn expectation(state: [Amplitude], factors: [(Int, Pauli)]) -> F64 {
+  var turned = copy state
+  for (bit, pauli) in factors {
+    apply(
+      edit turned,
+      match pauli {
+        :x => Gate.x
+        :y => Gate.y
+        :z => Gate.z
+      },
+      [],
+      bit,
+    )
+  }
+
+  List.filled_by(state.size, k => (state[k].conjugate() * turned[k]).re).sum()
 }

@@ -6,6 +6,7 @@
 
 pub module
 
+import math { ExactSum }
 import random { Rng }
 import ./gates
 import ./groups { Register }
@@ -15,6 +16,7 @@ import ./state { State, default_page_bits }
 import ./tracing { holdings_of }
 
 pub type Gate = gates.Gate
+pub type Pauli = gates.Pauli
 pub type Qubit = handles.Qubit
 pub type Ref = handles.Ref
 pub type Holdings = tracing.Holdings
@@ -42,8 +44,9 @@ const small_load = 1 << 20
 pub type Error =
   | collected(Qubit)  // The qubit was missing from the roots of an earlier call.
   | foreign(Qubit)    // The qubit was made by a simulator with a different seed.
-  | repeated(Qubit)   // The call was given the same qubit twice.
+  | repeated(Qubit)   // The call, or one of its terms, was given the same qubit twice.
   | angle_not_finite
+  | weight_not_finite
   | over_memory_limit(Size)  // The arrays wouldn't fit in this many bytes, even after a collection.
 
 Error is Shown {
@@ -53,10 +56,16 @@ Error is Shown {
       :foreign(qubit) => "qubit {qubit.number} belongs to another simulator"
       :repeated(qubit) => "qubit {qubit.number} was given twice"
       :angle_not_finite => "the gate's angle isn't a finite number"
+      :weight_not_finite => "a term's weight isn't a finite number"
       :over_memory_limit(bytes) => "the qubits in use need more than memory_limit, {bytes} bytes"
     }
   }
 }
+
+// One term of an observable: a weight times a Pauli operator on each of some different qubits.
+pub data Term { weight: F64, factors: List<(Qubit, Pauli)> = [] }
+
+fn Term.qubits(self) -> List<Qubit> { @factors.map(((qubit, _)) => qubit) }
 
 // What one or more collections did. It doesn't say how any hidden measurement came out.
 pub data Report {
@@ -332,6 +341,21 @@ pub fn Simulator.joint_probability(self, outcome: [(Qubit, Bool)]) -> F64 fails 
 
   @check_operands(outcome.map(((qubit, _)) => qubit))
   @register.probability(outcome)
+}
+
+// Returns the expectation value of the sum of these terms, without disturbing anything. Like
+// `probability`, it's the value given the hidden outcomes so far.
+pub fn Simulator.expectation(self, terms: [Term]) -> F64 fails Error {
+  if not terms.all(term => term.weight.is_finite()) { fail :weight_not_finite }
+  for term in terms { @check_operands(term.qubits()) }
+
+  // Large terms may cancel, and a plain sum would lose the small ones beside them, or overflow.
+  var sum = ExactSum.new()
+  for term in terms {
+    sum.add_product(term.weight, @register.expectation(term.factors))
+  }
+
+  sum.value()
 }
 
 // Moves an object into the heap. It stays for as long as the roots lead to a Ref to it.

@@ -213,6 +213,7 @@ test "each error has a message" {
   expect "{Error.foreign(qubit)}" == "qubit 3 belongs to another simulator"
   expect "{Error.repeated(qubit)}" == "qubit 3 was given twice"
   expect "{Error.angle_not_finite}" == "the gate's angle isn't a finite number"
+  expect "{Error.weight_not_finite}" == "a term's weight isn't a finite number"
   expect "{Error.over_memory_limit(64)}"
     == "the qubits in use need more than memory_limit, 64 bytes"
 }

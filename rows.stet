@@ -141,3 +141,47 @@ pub simd fn sum_squares(rows: [Row], mask: Size, value: Size) -> (Row, Row) {
 
   (inside, outside)
 }
+
+// For each lane, a running sum of amplitudes that are each multiplied by another's conjugate.
+type Overlap { straight: Row = [0.0; 4], crossed: Row = [0.0; 4] }
+
+inline fn Overlap.add(edit self, row: Row, partner: Row) {
+  for k in 0..4 {
+    @straight[k] += row[k] * partner[k]
+    @crossed[k] += row[k] * partner[k ^ 1]
+  }
+}
+
+inline fn Overlap.lane(self, is_odd: Bool) -> Complex {
+  re = if is_odd { 2 } else { 0 }
+  Complex { re: @straight[re] + @straight[re + 1], im: @crossed[re + 1] - @crossed[re] }
+}
+
+// Looking a sign up is faster than choosing it.
+const sign_by_parity: [Row; 2] = [[1.0; 4], [-1.0; 4]]
+
+// Pairs each row with the partner whose index differs in the bits of `flips`, and negates the pair
+// once for each bit of `signs` that's in the row's index. Returns the even lane's overlap, the odd
+// lane's, and the sum of the rows' squares.
+pub simd fn signed_overlap(
+  rows: [Row],
+  partners: [Row],
+  flips: Size,
+  swaps_lanes: Bool,
+  signs: Size,
+) -> (Complex, Complex, F64) {
+  var overlap = Overlap {}, squares = [0.0; 4]
+  for at, row in rows {
+    partner = partners[at ^ flips]
+    sign = sign_by_parity[(at & signs).count_ones() & 1]
+    var signed = [0.0; 4]
+    for k in 0..4 {
+      signed[k] = sign[k] * if swaps_lanes { partner[k ^ 2] } else { partner[k] }
+    }
+
+    overlap.add(row, signed)
+    for k in 0..4 { squares[k] += row[k] * row[k] }
+  }
+
+  (overlap.lane(false), overlap.lane(true), (squares[0] + squares[1]) + (squares[2] + squares[3]))
+}

@@ -214,6 +214,31 @@ fn State.weigh(self, mask: Size, value: Size) -> Weights {
 // Returns the chance that measuring the bits in `mask` would give those of `value`.
 pub fn State.probability(self, mask: Size, value: Size) -> F64 { @weigh(mask, value).share() }
 
+// Returns the expectation value of a product of Pauli operators. It has x on each bit that's only
+// in `flips`, z on each that's only in `signs`, and y on each that's in both.
+pub fn State.expectation(self, flips: Size, signs: Size) -> F64 {
+  require flips < @size, signs < @size
+
+  (flipped, signed) = (@place_of(flips), @place_of(signs))
+  by_page = parallel.filled_by(@pages.size, number => {
+    partner = @pages[number ^ flipped.page]
+    (even, odd, weight) =
+      rows.signed_overlap(@pages[number], partner, flipped.row, flipped.lane, signed.row)
+    sum = if signed.lane { even - odd } else { even + odd }
+    (if (number & signed.page).count_ones() % 2 == 0 { sum } else { -sum }, weight)
+  })
+
+  var total = zero, total_weight = 0.0
+  for (sum, weight) in by_page {
+    total += sum
+    total_weight += weight
+  }
+
+  // Each y is i times x times z, and the total times that power of i is real. As with a
+  // probability, dividing by the total weight cancels the drift of many gates.
+  [total.re, -total.im, -total.re, total.im][(flips & signs).count_ones() % 4] / total_weight
+}
+
 // Measures a bit, and takes it out of the array. The bits above it move down by one. The outcome is
 // 1 if `draw`, which should be uniform from 0 up to but not including 1, is below the chance of 1.
 pub fn State.remove(edit self, bit: Bit, draw: F64) -> Bool {

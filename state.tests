@@ -1,7 +1,7 @@
 import math { tau }
 import random
 import sim
-import ./gates { Gate }
+import ./gates { Gate, Pauli }
 import ./plain { Amplitude, are_close, is_close, is_set }
 
 // Returns amplitudes that are all different, so that any mix-up of indexes shows.
@@ -88,6 +88,35 @@ test "every pattern has the plain simulator's probability" {
       expect is_close(state.probability(mask, value & mask), plain.probability(amplitudes, outcome))
     }
   }
+}
+
+test "every product of Pauli operators has the plain simulator's expectation value" {
+  amplitudes = scrambled(5, 4)
+  state = state_of(amplitudes, each(2, 3, default_page_bits))
+  for flips in 0..32 {
+    for signs in 0..32 {
+      var factors = List<(Int, Pauli)>()
+      for bit in 0..5 {
+        match (is_set(flips, bit), is_set(signs, bit)) {
+          (true, false) => factors.push((bit, :x))
+          (true, true) => factors.push((bit, :y))
+          (false, true) => factors.push((bit, :z))
+          (false, false) => {}
+        }
+      }
+
+      expect is_close(state.expectation(flips, signs), plain.expectation(amplitudes, factors))
+    }
+  }
+}
+
+test "a reading isn't changed by a length that has drifted" {
+  amplitudes = scrambled(3, 5)
+  drifted = state_of(amplitudes.map(amplitude => amplitude * 1.000001), 2)
+  expect is_close(
+    drifted.expectation(0b101, 0b110),
+    state_of(amplitudes, 2).expectation(0b101, 0b110),
+  )
 }
 
 test "a removal keeps the half that was measured, and the draw picks it by its chance" {
@@ -185,10 +214,11 @@ test "a removal reserves room for just the half that's kept, or none if that's w
   expect 0 <= bytes - 16 * packed <= bookkeeping
 }
 
-test "a gate or a probability copies no page" {
+test "a gate or a reading copies no page" {
   var state = all_zero(15)
   bit = each(0, 1, 14)
   gate = each(Gate.h, Gate.t)
   expect sim.bytes_allocated(() => state.apply(gate.matrix(), bit, 0)) <= bookkeeping
   expect sim.bytes_allocated(() => { _ = state.probability(1 << bit, 0) }) <= bookkeeping
+  expect sim.bytes_allocated(() => { _ = state.expectation(1 << bit, 0) }) <= bookkeeping
 }

@@ -1,0 +1,96 @@
+// Tests reading out observables, with values that are known from textbooks.
+
+import qubits { Pauli, Qubit, Report, Simulator, Term }
+import ../plain { is_close }
+
+const gibibyte = 1 << 30
+
+fn bell_pair(edit sim: Simulator) -> (Qubit, Qubit) {
+  a = sim.allocate(())
+  b = sim.allocate(a)
+  sim.apply(:h, a)
+  sim.cnot(a, b, ())
+  (a, b)
+}
+
+// Returns two separate qubits. The first is 1, and the second has a Y of 1.
+fn one_and_plus_i(edit sim: Simulator) -> (Qubit, Qubit) {
+  p = sim.allocate(())
+  q = sim.allocate(p)
+  sim.apply(:x, p)
+  sim.apply(:h, q)
+  sim.apply(:s, q)
+  (p, q)
+}
+
+// Returns a live qubit, one that has been collected, and a foreign one.
+fn live_gone_and_foreign(edit sim: Simulator) -> (Qubit, Qubit, Qubit) {
+  var other = Simulator.new(99, gibibyte)
+  live = sim.allocate(())
+  gone = sim.allocate(())
+  sim.collect(live)
+  (live, gone, other.allocate(()))
+}
+
+fn value_of(sim: Simulator, factors: [(Qubit, Pauli)]) -> F64 {
+  sim.expectation([Term { weight: 1.0, factors }])
+}
+
+test "a Bell pair has its correlations, and their sum" {
+  var sim = Simulator.new(1, gibibyte)
+  (a, b) = bell_pair(edit sim)
+  expect is_close(value_of(sim, [(a, :x), (b, :x)]), 1.0)
+  expect is_close(value_of(sim, [(a, :y), (b, :y)]), -1.0)
+  expect is_close(value_of(sim, [(a, :z), (b, :z)]), 1.0)
+  expect is_close(value_of(sim, [(a, :z)]), 0.0)
+
+  terms = [
+    Term { weight: 2.0 },
+    Term { weight: 0.5, factors: [(a, :x), (b, :x)] },
+    Term { weight: -3.0, factors: [(a, :y), (b, :y)] },
+    Term { weight: 1.0, factors: [(a, :z), (b, :z)] },
+  ]
+
+  expect is_close(sim.expectation(terms), 6.5)
+  expect sim.expectation(terms[..1]) == 2.0 and sim.expectation([]) == 0.0
+}
+
+test "a term spans separate groups when the limit is full, and leaves them separate" {
+  var sim = Simulator.new(1, 64)
+  (p, q) = one_and_plus_i(edit sim)
+  expect is_close(value_of(sim, [(q, :y)]), 1.0)
+  expect is_close(value_of(sim, [(p, :z), (q, :y)]), -1.0)
+  expect sim.group_count() == 2 and sim.totals == Report {}
+}
+
+test "a term can name 1,001 separate qubits" {
+  var sim = Simulator.new(1, 32_032), held = List<Qubit>()
+  for _ in 0..1001 { held.push(sim.allocate(held)) }
+  for qubit in held { sim.apply(:x, qubit) }
+  expect value_of(sim, held.map(qubit => (qubit, Pauli.z))) == -1.0
+}
+
+test "huge terms that cancel leave a small one as it was" {
+  var sim = Simulator.new(1, gibibyte)
+  (p, _) = one_and_plus_i(edit sim)
+  huge = each(1e20, F64.max_value())
+  plus = Term { weight: huge }
+  minus = Term { weight: huge, factors: [(p, :z)] }
+  expect sim.expectation([plus, plus, Term { weight: 0.1 }, minus, minus]) == 0.1
+  expect sim.expectation([plus, plus]) == 2.0 * huge
+}
+
+test "a bad weight in any term is refused first, and then the first bad qubit" {
+  var sim = Simulator.new(1, gibibyte)
+  (a, g, f) = live_gone_and_foreign(edit sim)
+  twice = Term { weight: 1.0, factors: [(a, :x), (a, :z)] }
+  gone = Term { weight: 0.0, factors: [(g, :z)] }
+  foreign = Term { weight: 1.0, factors: [(f, :z)] }
+  expect sim.expectation([twice]) fails :repeated(a)
+  expect sim.expectation([gone, foreign]) fails :collected(g)
+  expect sim.expectation([foreign, gone]) fails :foreign(f)
+  expect sim.expectation([twice, gone]) fails :repeated(a)
+
+  bad = Term { weight: each(F64.nan(), F64.infinity(), -F64.infinity()) }
+  expect sim.expectation([gone, foreign, bad]) fails :weight_not_finite
+}
