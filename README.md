@@ -44,11 +44,12 @@ demo/main.stet is a longer example, which teleports a qubit 100 times in 4 KB. R
 | `measure(qubit)` | Returns true for 1. |
 | `probability(qubit)`, `joint_probability([(qubit, value), …])` | Returns a chance, without disturbing anything. |
 | `expectation(terms)` | Returns the expectation value of a sum of Pauli terms. |
+| `density_matrix(qubits)` | Returns the reduced density matrix of up to 10 qubits. |
 | `collect(roots)` | Collects now, and returns a `Report`. `totals` adds up all the reports. |
 | `store(object)`, `object(ref)` | Puts an object in the heap, and reads or edits it by its `Ref`. |
 | `has(qubit)`, `array_size(qubit)`, `bytes_used()`, `qubit_count()`, `group_count()`, `object_count()` | Say what's there now. |
 
-A call fails with `:collected(qubit)`, `:foreign(qubit)`, `:repeated(qubit)`, `:angle_not_finite`, `:weight_not_finite` or `:over_memory_limit(bytes)`.
+A call fails with `:collected(qubit)`, `:foreign(qubit)`, `:repeated(qubit)`, `:angle_not_finite`, `:weight_not_finite`, `:too_many_qubits` or `:over_memory_limit(bytes)`.
 
 ## Observables
 A `Term` is a real weight, and a list of different qubits, each with `:x`, `:y` or `:z`. One with no qubits is just its weight, and no terms give 0. This is 2 + 0.5 XX − 3 YY:
@@ -61,7 +62,9 @@ energy = sim.expectation([
 ])
 ```
 
-The qubits can be in any mix of groups. Reading needs no roots and copies no array, so it works when the limit is full. It never merges, collects, measures or uses up a draw.
+`sim.density_matrix([a, b])` returns rows of `Complex { re, im }`. The first qubit is the index's most significant bit, so row 2 is for `a` being 1 and `b` being 0. No qubits give [[1]]. The matrix is yours, and counts toward neither the limit nor the load.
+
+Both calls take qubits from any mix of groups. Reading needs no roots and copies no array, so it works when the limit is full. It never merges, collects, measures or uses up a draw.
 
 ## When it collects
 A simulator's *load* is its arrays' bytes, plus 256 for each qubit and each stored object, abandoned or not. `allocate`, `controlled` and `cnot` collect first if the call would otherwise leave either of these:

@@ -4,6 +4,13 @@ pub data Complex { re: F64, im: F64 = 0.0 }
 
 pub Complex is vector
 
+pub fn Complex.times(self, other: Complex) -> Complex {
+  Complex { re: @re * other.re - @im * other.im, im: @re * other.im + @im * other.re }
+}
+
+// Subtracting from 0 keeps a real number's conjugate from printing with a -0.
+pub fn Complex.conjugate(self) -> Complex { Complex { re: @re, im: 0.0 - @im } }
+
 pub const zero = Complex { re: 0.0 }
 pub const one = Complex { re: 1.0 }
 

@@ -4,6 +4,7 @@
 part proofs/groups
 
 import random { Rng }
+import ./complex { Complex, one }
 import ./gates { Matrix, Pauli }
 import ./handles { Qubit }
 import ./state { Bit, PageBits, State }
@@ -313,6 +314,41 @@ pub fn Register.expectation(self, factors: [(Qubit, Pauli)]) -> F64 {
   }
 
   product
+}
+
+// Returns these qubits' reduced density matrix, with the first as the index's most significant bit.
+// Each entry is a product of one from each group's own matrix.
+pub fn Register.density_matrix(self, qubits: [Qubit]) -> List<List<Complex>> {
+  parts = qubits.group_by(qubit => @homes[qubit])
+
+  // One group's matrix is already the answer, and a second of the same size could take 16 MB.
+  if parts.size == 1 { return @groups[@homes[qubits[0]]].density_matrix(qubits) }
+
+  size = 1 << qubits.size
+  var matrix = List.filled_by(size, _ => List.filled(size, one))
+  for home, part in parts {
+    own = @groups[home].density_matrix(part)
+    own_indexes = List.filled_by(size, index => index_among(part, qubits, index))
+    for row, edit entries in matrix {
+      for column, edit entry in entries { entry *= own[own_indexes[row]][own_indexes[column]] }
+    }
+  }
+
+  matrix
+}
+
+fn Group.density_matrix(self, qubits: [Qubit]) -> List<List<Complex>> {
+  @state.density_matrix(qubits.map(qubit => @bit_of(qubit)))
+}
+
+// Turns an index of the matrix of all the qubits into one of the matrix of a part of them.
+fn index_among(part: [Qubit], all: [Qubit], index: Int) -> Int {
+  var own = 0
+  for k, qubit in all {
+    if part.has(qubit) { own = 2 * own + ((index >> (all.size - 1 - k)) & 1) }
+  }
+
+  own
 }
 
 // What the collector did. It doesn't say how any hidden measurement came out.

@@ -3,6 +3,7 @@
 // calls nothing of the package's.
 
 import math { pi }
+import ./complex { Complex }
 import ./gates { Gate, Pauli }
 
 pub data Amplitude { re: F64, im: F64 }
@@ -112,4 +113,38 @@ pub fn expectation(state: [Amplitude], factors: [(Int, Pauli)]) -> F64 {
   }
 
   List.filled_by(state.size, k => (state[k].conjugate() * turned[k]).re).sum()
+}
+
+// Returns the reduced density matrix of these bits, one row after another. It tries every two
+// amplitudes, and counts those whose other bits all agree.
+pub fn density_matrix(state: [Amplitude], bits: [Int]) -> List<Amplitude> {
+  size = 1 << bits.size
+  var entries = List.filled(size * size, nought)
+  labels = List.filled_by(state.size, index => label(index, bits))
+  for a, (row, rest) in labels {
+    for b, (column, other_rest) in labels {
+      if rest == other_rest {
+        entries[size * row + column] += state[a] * state[b].conjugate()
+      }
+    }
+  }
+
+  entries
+}
+
+// Returns the number that these bits of an index spell, and the index without them.
+fn label(index: Int, bits: [Int]) -> (Int, Int) {
+  var number = 0, rest = index
+  for bit in bits {
+    number = 2 * number + Int(is_set(index, bit))
+    if is_set(index, bit) { rest -= 1 << bit }
+  }
+
+  (number, rest)
+}
+
+// Whether the package's matrix is square, and has these entries, one row after another.
+pub fn is_matrix(matrix: [List<Complex>], entries: [Amplitude]) -> Bool {
+  matrix.all(row => row.size == matrix.size)
+    and are_close(matrix.flatten().map(entry => Amplitude { re: entry.re, im: entry.im }), entries)
 }

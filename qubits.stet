@@ -8,6 +8,7 @@ pub module
 
 import math { ExactSum }
 import random { Rng }
+import ./complex
 import ./gates
 import ./groups { Register }
 import ./handles
@@ -15,6 +16,7 @@ import ./objects { Objects }
 import ./state { State, default_page_bits }
 import ./tracing { holdings_of }
 
+pub type Complex = complex.Complex
 pub type Gate = gates.Gate
 pub type Pauli = gates.Pauli
 pub type Qubit = handles.Qubit
@@ -34,6 +36,9 @@ pub fn both<First: Traced, Second: Traced>(first: First, second: Second) -> Both
 // An amplitude is two 64-bit floats.
 pub const bytes_per_amplitude = 16
 
+// A density matrix of this many qubits takes 16 MB.
+pub const max_matrix_qubits = 10
+
 // A simulator's load is its arrays' bytes, plus this for each qubit and each stored object.
 const load_per_item = 256
 
@@ -47,6 +52,7 @@ pub type Error =
   | repeated(Qubit)   // The call, or one of its terms, was given the same qubit twice.
   | angle_not_finite
   | weight_not_finite
+  | too_many_qubits          // A density matrix was asked of more than `max_matrix_qubits`.
   | over_memory_limit(Size)  // The arrays wouldn't fit in this many bytes, even after a collection.
 
 Error is Shown {
@@ -57,6 +63,7 @@ Error is Shown {
       :repeated(qubit) => "qubit {qubit.number} was given twice"
       :angle_not_finite => "the gate's angle isn't a finite number"
       :weight_not_finite => "a term's weight isn't a finite number"
+      :too_many_qubits => "a density matrix can have at most {max_matrix_qubits} qubits"
       :over_memory_limit(bytes) => "the qubits in use need more than memory_limit, {bytes} bytes"
     }
   }
@@ -356,6 +363,17 @@ pub fn Simulator.expectation(self, terms: [Term]) -> F64 fails Error {
   }
 
   sum.value()
+}
+
+// Returns the reduced density matrix of these qubits, as its rows, without disturbing anything. The
+// first qubit is the index's most significant bit. The matrix isn't part of the limit or the load.
+//
+// Careful: it's the matrix given the hidden outcomes so far. For purity or entropy, average the
+// matrix over seeds first.
+pub fn Simulator.density_matrix(self, qubits: [Qubit]) -> List<List<Complex>> fails Error {
+  if qubits.size > max_matrix_qubits { fail :too_many_qubits }
+  @check_operands(qubits)
+  @register.density_matrix(qubits)
 }
 
 // Moves an object into the heap. It stays for as long as the roots lead to a Ref to it.

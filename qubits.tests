@@ -214,6 +214,7 @@ test "each error has a message" {
   expect "{Error.repeated(qubit)}" == "qubit 3 was given twice"
   expect "{Error.angle_not_finite}" == "the gate's angle isn't a finite number"
   expect "{Error.weight_not_finite}" == "a term's weight isn't a finite number"
+  expect "{Error.too_many_qubits}" == "a density matrix can have at most 10 qubits"
   expect "{Error.over_memory_limit(64)}"
     == "the qubits in use need more than memory_limit, 64 bytes"
 }

@@ -185,3 +185,28 @@ pub simd fn signed_overlap(
 
   (overlap.lane(false), overlap.lane(true), (squares[0] + squares[1]) + (squares[2] + squares[3]))
 }
+
+// Pairs each row whose index has the bits of `value` under `mask` with the partner that has those
+// of `partner_value` instead. Returns the even lane's overlap, and the odd lane's.
+pub simd fn partial_overlap(
+  rows: [Row],
+  partners: [Row],
+  mask: Size,
+  value: Size,
+  partner_value: Size,
+  swaps_lanes: Bool,
+) -> (Complex, Complex) {
+  var overlap = Overlap {}, at = 0
+  for _ in 0..rows.size >> mask.count_ones() {
+    partner = partners[at | partner_value]
+    var facing = [0.0; 4]
+    for k in 0..4 {
+      facing[k] = if swaps_lanes { partner[k ^ 2] } else { partner[k] }
+    }
+
+    overlap.add(rows[at | value], facing)
+    at = next_index(at, mask)
+  }
+
+  (overlap.lane(false), overlap.lane(true))
+}

@@ -18,6 +18,9 @@ pub type PageBits = Int where 2 <= it <= 20
 // That's 256 KB. Smaller pages were slower to allocate, and larger ones are harder to share.
 pub const default_page_bits: PageBits = 14
 
+// A sum over the pages is split into at most this many parts, for the cores to share.
+const most_parts = 64
+
 // A bit of an amplitude's index. No array can be larger than a Size.
 pub type Bit = Int where 0 <= it < 56
 
@@ -237,6 +240,79 @@ pub fn State.expectation(self, flips: Size, signs: Size) -> F64 {
   // Each y is i times x times z, and the total times that power of i is real. As with a
   // probability, dividing by the total weight cancels the drift of many gates.
   [total.re, -total.im, -total.re, total.im][(flips & signs).count_ones() % 4] / total_weight
+}
+
+// Returns the reduced density matrix of some different bits. The first of them is the most
+// significant bit of the matrix's index.
+pub fn State.density_matrix(self, bits: [Bit]) -> List<List<Complex>> {
+  var matrix = @lower_triangle(bits), total_weight = 0.0
+  for row, entries in matrix { total_weight += entries[row].re }
+
+  // Dividing by the trace cancels drift, and each entry above the diagonal mirrors one below it.
+  for row in 0..matrix.size {
+    for column in 0..=row {
+      entry = matrix[row][column] / total_weight
+      matrix[row][column] = entry
+      matrix[column][row] = entry.conjugate()
+    }
+  }
+
+  matrix
+}
+
+// Adds up a density matrix's entries on and below the diagonal, and leaves the others 0.
+fn State.lower_triangle(self, bits: [Bit]) -> List<List<Complex>> {
+  size = 1 << bits.size
+  places = List.filled_by(size, index => @place_of(spread(index, bits)))
+  mask = places[size - 1]
+  starts = List.filled_by(@pages.size, number => number).filter(number => (number & mask.page) == 0)
+
+  // The cores share a small matrix by pages, with a sum for each part of them. They share a large
+  // one by rows, so that there's just one sum. Neither split depends on the number of cores.
+  parts = min((@page_size() / (size * size)).clamp(1, most_parts), starts.size)
+  var sums = parallel.filled_by(parts, part => {
+    var sum = List.filled_by(size, _ => List.filled(size, zero))
+    for k in part..starts.size by parts {
+      sum.parallel_each((row, edit entries) => {
+        for column in 0..=row {
+          entries[column] += @overlap(starts[k], mask, places[row], places[column])
+        }
+      })
+    }
+
+    sum
+  })
+
+  var total = sums.remove(0)
+  for sum in sums {
+    for row, entries in sum {
+      for column, entry in entries { total[row][column] += entry }
+    }
+  }
+
+  total
+}
+
+// Returns the amplitude's index in which these bits spell a matrix's index, and the rest are 0.
+fn spread(index: Int, bits: [Bit]) -> Int {
+  var spread_out = 0
+  for k, bit in bits { spread_out |= ((index >> (bits.size - 1 - k)) & 1) << bit }
+  spread_out
+}
+
+// Returns the part of a density matrix's entry that comes from the pages whose numbers differ from
+// `start` only under the mask.
+fn State.overlap(self, start: Size, mask: Place, row: Place, column: Place) -> Complex {
+  (even, odd) = rows.partial_overlap(
+    @pages[start | row.page],
+    @pages[start | column.page],
+    mask.row,
+    row.row,
+    column.row,
+    row.lane != column.lane,
+  )
+
+  if not mask.lane { even + odd } else if row.lane { odd } else { even }
 }
 
 // Measures a bit, and takes it out of the array. The bits above it move down by one. The outcome is

@@ -110,6 +110,18 @@ test "every product of Pauli operators has the plain simulator's expectation val
   }
 }
 
+test "every set of bits, in any order, has the plain simulator's density matrix" {
+  amplitudes = scrambled(6, 6)
+  state = state_of(amplitudes, each(2, 3, 4, default_page_bits))
+  var rng = random.new(1)
+  for mask in 0..64 {
+    var bits = List.filled_by(6, bit => Bit(bit)).filter(bit => is_set(mask, bit))
+    rng.shuffle(edit bits)
+    expected = plain.density_matrix(amplitudes, bits.map(bit => Int(bit)))
+    expect plain.is_matrix(state.density_matrix(bits), expected)
+  }
+}
+
 test "a reading isn't changed by a length that has drifted" {
   amplitudes = scrambled(3, 5)
   drifted = state_of(amplitudes.map(amplitude => amplitude * 1.000001), 2)
@@ -117,6 +129,8 @@ test "a reading isn't changed by a length that has drifted" {
     drifted.expectation(0b101, 0b110),
     state_of(amplitudes, 2).expectation(0b101, 0b110),
   )
+
+  expect plain.is_matrix(drifted.density_matrix([0, 2]), plain.density_matrix(amplitudes, [0, 2]))
 }
 
 test "a removal keeps the half that was measured, and the draw picks it by its chance" {
@@ -221,4 +235,5 @@ test "a gate or a reading copies no page" {
   expect sim.bytes_allocated(() => state.apply(gate.matrix(), bit, 0)) <= bookkeeping
   expect sim.bytes_allocated(() => { _ = state.probability(1 << bit, 0) }) <= bookkeeping
   expect sim.bytes_allocated(() => { _ = state.expectation(1 << bit, 0) }) <= bookkeeping
+  expect sim.bytes_allocated(() => { _ = state.density_matrix([bit]) }) <= bookkeeping
 }
