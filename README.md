@@ -45,6 +45,7 @@ demo/main.stet is a longer example, which teleports a qubit 100 times in 4 KB. R
 | `probability(qubit)`, `joint_probability([(qubit, value), …])` | Returns a chance, without disturbing anything. |
 | `expectation(terms)` | Returns the expectation value of a sum of Pauli terms. |
 | `density_matrix(qubits)` | Returns the reduced density matrix of up to 10 qubits. |
+| `is_exact(qubit)` | Returns false if a hidden outcome may have affected the qubit's group. |
 | `collect(roots)` | Collects now, and returns a `Report`. `totals` adds up all the reports. |
 | `store(object)`, `object(ref)` | Puts an object in the heap, and reads or edits it by its `Ref`. |
 | `has(qubit)`, `array_size(qubit)`, `bytes_used()`, `qubit_count()`, `group_count()`, `object_count()` | Say what's there now. |
@@ -89,6 +90,11 @@ A `Qubit` or a `Ref` is *foreign* to a simulator if it was made by one with a di
 
 ## What a hidden measurement changes
 One run follows one hidden outcome. So after half of a Bell pair is collected, `probability` of the other half is 0 or 1, and it's the average over seeds that stays ½. `measure` has the same statistics as it would with no collector. To estimate a probability, repeat the whole run with different seeds. Copies of one simulator won't do, since they all draw the same outcomes.
+
+`is_exact` says which kind of number you have. If every qubit that you ask about is exact, a chance, an expectation value or a matrix is what a simulator with no collector gives after the same visible outcomes, within rounding. Otherwise it may be just one hidden outcome's.
+- A new qubit is exact, and so is one that you've just measured. The rest of its group stays as it was.
+- When the collector measures a qubit, the rest of its group becomes inexact, unless the other outcome's chance was below 10⁻²⁰. So an ancilla that you've uncomputed costs nothing.
+- A merged group is exact just if all its parts were. Nothing else changes it, and a copy of a simulator keeps it.
 
 ## What's proved, and what's tested
 These are proved, for calls that return:

@@ -9,8 +9,12 @@ import ./gates { Matrix, Pauli }
 import ./handles { Qubit }
 import ./state { Bit, PageBits, State }
 
-// Qubits that have interacted. Member k is bit k of the state's indexes.
-type Group { members: List<Qubit>, state: State }
+// An outcome counts as certain if the other one's chance was below this.
+const negligible_chance = 1e-20
+
+// Qubits that have interacted. Member k is bit k of the state's indexes. A group is exact if no
+// hidden outcome can have affected it.
+type Group { members: List<Qubit>, state: State, is_exact: Bool }
   claim 1 <= @members.size <= 56 and @state.size == 1 << @members.size
 
 type GroupId = Size
@@ -61,6 +65,8 @@ pub fn Register.array_size(self, qubit: Qubit) -> Size {
   @groups[@homes[qubit]].state.size
 }
 
+pub fn Register.is_exact(self, qubit: Qubit) -> Bool { @groups[@homes[qubit]].is_exact }
+
 pub fn Register.allocate(edit self) -> Qubit {
   claim not (old self).has(result) and @array_size(result) == 2
   claim every other: Qubit { @has(other) == (other == result or (old self).has(other)) }
@@ -79,14 +85,15 @@ pub fn Register.allocate(edit self) -> Qubit {
 fn Register.add_alone(edit self, qubit: Qubit, value: Bool) {
   proved require qubit.seed == @seed, qubit.number < @next_qubit, not @has(qubit)
 
-  @groups[@next_group] = Group { members: [qubit], state: State(value, @page_bits) }
+  @groups[@next_group] = Group { members: [qubit], state: State(value, @page_bits), is_exact: true }
   @homes[qubit] = @next_group
   @next_group += 1
   @amplitudes += 2
 }
 
-// Measures a member of a group that has others, and forgets it.
-fn Register.measure_out(edit self, id: GroupId, bit: Bit, edit rng: Rng) -> Bool {
+// Measures a member of a group that has others, and forgets it. The outcome is hidden if the
+// program won't be told it.
+fn Register.measure_out(edit self, id: GroupId, bit: Bit, is_hidden: Bool, edit rng: Rng) -> Bool {
   spec before = old @groups[id]
   claim @groups.has(id) and 2 * @groups[id].state.size == before.state.size
   claim 2 * @groups[id].state.stored_count() == before.state.stored_count()
@@ -107,7 +114,9 @@ fn Register.measure_out(edit self, id: GroupId, bit: Bit, edit rng: Rng) -> Bool
   outcome = group.state.remove(bit, rng.float())
   _ = @homes.swap_remove(group.members.remove(bit))
   @amplitudes -= group.state.size
-  outcome
+  was_certain = outcome.other_chance < negligible_chance
+  if is_hidden and not was_certain { group.is_exact = false }
+  outcome.value
 }
 
 pub fn Register.are_together(self, qubits: [Qubit]) -> Bool {
@@ -226,6 +235,7 @@ fn Register.absorb(edit self, home: GroupId, id: GroupId) {
   proof shift_of_sum(group.members.size, joining.members.size)
   group.state.join(joining.state)
   group.members.extend(joining.members)
+  group.is_exact = group.is_exact and joining.is_exact
 
   // The joined array's size still fits in a Size, so the group isn't too large.
   prove group.state.size == 1 << group.members.size and group.members.size <= 56
@@ -259,7 +269,8 @@ pub fn Register.apply(edit self, matrix: Matrix, controls: [Qubit], target: Qubi
   group.state.apply(matrix, group.bit_of(target), mask)
 }
 
-// A qubit that has been measured is no longer entangled, so it moves to an array of its own.
+// A qubit that has been measured is no longer entangled, so it moves to an array of its own. Its
+// state is then just the outcome, which makes it exact.
 pub fn Register.measure(edit self, qubit: Qubit, edit rng: Rng) -> Bool {
   claim @amplitudes <= old @amplitudes
   claim every other: Qubit { @has(other) == (old self).has(other) }
@@ -271,10 +282,11 @@ pub fn Register.measure(edit self, qubit: Qubit, edit rng: Rng) -> Bool {
   if group.members.size == 1 {
     outcome = rng.float() < group.state.probability(1, 1)
     group.state = State(outcome, @page_bits)
+    group.is_exact = true
     return outcome
   }
 
-  outcome = @measure_out(home, group.bit_of(qubit), edit rng)
+  outcome = @measure_out(home, group.bit_of(qubit), is_hidden: false, edit rng)
   @add_alone(qubit, outcome)
   outcome
 }
@@ -371,7 +383,7 @@ pub fn Register.sweep(edit self, held: Set<Qubit>, edit rng: Rng) -> Swept {
   claim @keeps_held_groups(old self, held)
 
   // A qubit is only measured if it isn't held, and another in its group is.
-  claim before Register.measure_out(register, id, bit, _) {
+  claim before Register.measure_out(register, id, bit, _, _) {
     register.groups.get(id) is some(group)
       and bit < group.members.size
       and not held.has(group.members[bit])
@@ -449,7 +461,9 @@ fn Register.measure_unheld(edit self, id: GroupId, held: Set<Qubit>, edit rng: R
     invariant @keeps_homes(before)
     invariant if before.is_wholly_held(id, held) { identical(self, before) }
 
-    if not held.has(@groups[id].members[bit]) { _ = @measure_out(id, bit, edit rng) }
+    if not held.has(@groups[id].members[bit]) {
+      _ = @measure_out(id, bit, is_hidden: true, edit rng)
+    }
   }
 
   count - @groups[id].members.size

@@ -376,6 +376,13 @@ pub fn Simulator.density_matrix(self, qubits: [Qubit]) -> List<List<Complex>> fa
   @register.density_matrix(qubits)
 }
 
+// Returns false if a hidden outcome may have affected this qubit's group. What's read of exact
+// qubits is what a simulator with no collector would give after the same visible outcomes.
+pub fn Simulator.is_exact(self, qubit: Qubit) -> Bool fails Error {
+  @check_live(qubit)
+  @register.is_exact(qubit)
+}
+
 // Moves an object into the heap. It stays for as long as the roots lead to a Ref to it.
 pub fn Simulator.store(edit self, take object: Object) -> Ref {
   claim result.seed == @seed()

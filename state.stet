@@ -315,9 +315,12 @@ fn State.overlap(self, start: Size, mask: Place, row: Place, column: Place) -> C
   if not mask.lane { even + odd } else if row.lane { odd } else { even }
 }
 
+// How a measurement came out, and the chance that it had of coming out the other way.
+pub data Outcome { value: Bool, other_chance: F64 }
+
 // Measures a bit, and takes it out of the array. The bits above it move down by one. The outcome is
 // 1 if `draw`, which should be uniform from 0 up to but not including 1, is below the chance of 1.
-pub fn State.remove(edit self, bit: Bit, draw: F64) -> Bool {
+pub fn State.remove(edit self, bit: Bit, draw: F64) -> Outcome {
   require (1 << bit) < @size, @size >= 4
   claim @size == old @size / 2
   claim 2 * @stored_count() == (old self).stored_count()
@@ -326,7 +329,13 @@ pub fn State.remove(edit self, bit: Bit, draw: F64) -> Bool {
 
   weights = @weigh(1 << bit, 1 << bit)
   outcome = draw < weights.share()
-  scale = 1.0 / (if outcome { weights.inside } else { weights.outside }).sqrt()
+  (kept, lost) = if outcome {
+    (weights.inside, weights.outside)
+  } else {
+    (weights.outside, weights.inside)
+  }
+
+  scale = 1.0 / kept.sqrt()
   stride = @place_of(1 << bit)
   if bit >= @page_bits {
     keep_pages(edit @pages, stride.page, outcome, scale)
@@ -335,7 +344,9 @@ pub fn State.remove(edit self, bit: Bit, draw: F64) -> Bool {
   }
 
   @size /= 2
-  outcome
+
+  // Subtracting the outcome's own chance from 1 would round a tiny chance to 0.
+  Outcome { value: outcome, other_chance: lost / (kept + lost) }
 }
 
 // Frees the pages that have the other outcome.

@@ -140,7 +140,9 @@ test "a removal keeps the half that was measured, and the draw picks it by its c
   amplitudes = scrambled(qubits, bit)
   var state = state_of(amplitudes, each(2, 3, default_page_bits))
   chance_of_one = plain.probability(amplitudes, [(bit, true)])
-  expect state.remove(bit, chance_of_one + if outcome { -1e-12 } else { 1e-12 }) == outcome
+  removed = state.remove(bit, chance_of_one + if outcome { -1e-12 } else { 1e-12 })
+  expect removed.value == outcome
+  expect is_close(removed.other_chance, plain.probability(amplitudes, [(bit, not outcome)]))
 
   var expected = List<Amplitude>()
   for index, amplitude in plain.collapsed(amplitudes, bit, outcome) {
@@ -158,7 +160,7 @@ test "averaged over both outcomes, a removal leaves the others' density matrix a
   before = scrambled(4, 7)
   var if_one = state_of(before, page_bits), if_zero = state_of(before, page_bits)
   chance_of_one = if_one.probability(1 << bit, 1 << bit)
-  expect if_one.remove(bit, 0.0) and not if_zero.remove(bit, last_draw)
+  expect if_one.remove(bit, 0.0).value and not if_zero.remove(bit, last_draw).value
 
   indexes = List.filled_by(16, index => index)
   zeros = indexes.filter(index => not is_set(index, bit)).map(index => before[index])
@@ -182,13 +184,13 @@ test "no draw picks an impossible outcome, even after the length has drifted" {
   drifted = scrambled(2, 5).map(amplitude => amplitude * drift)
   var state = state_of(drifted, default_page_bits)
   state.join(State(value, default_page_bits))
-  expect state.remove(2, each(0.0, last_draw)) == value
+  expect state.remove(2, each(0.0, last_draw)) == Outcome { value, other_chance: 0.0 }
 }
 
 test "an outcome that's all but impossible still leaves a state of length 1" {
   rare = Amplitude { re: 0.0, im: each(1e-9, 1e-150) }
   var state = state_of([plain.unit, plain.nought, rare * 0.6, rare * 0.8], default_page_bits)
-  expect state.remove(1, 0.0)
+  expect state.remove(1, 0.0) == Outcome { value: true, other_chance: 1.0 }
   expect state.holds([Amplitude { re: 0.0, im: 0.6 }, Amplitude { re: 0.0, im: 0.8 }])
 }
 
