@@ -89,12 +89,52 @@ A `Qubit` or a `Ref` is *foreign* to a simulator if it was made by one with a di
 **Simulators with the same seed aren't told apart.** That lets a copy use the handles that were made before it. But any other handle from a simulator with the same seed is taken to mean one of this simulator's own, so give each run a different seed.
 
 ## What a hidden measurement changes
-One run follows one hidden outcome. So after half of a Bell pair is collected, `probability` of the other half is 0 or 1, and it's the average over seeds that stays ½. `measure` has the same statistics as it would with no collector. To estimate a probability, repeat the whole run with different seeds. Copies of one simulator won't do, since they all draw the same outcomes.
+One run follows one hidden outcome. So after half of a Bell pair is collected, `probability` of the other half is 0 or 1, and it's the average over seeds that stays ½. `measure` has the same statistics as it would with no collector. To estimate a probability, repeat the whole run with different seeds, as `estimate` does. Copies of one simulator won't do, since they all draw the same outcomes.
 
 `is_exact` says which kind of number you have. If every qubit that you ask about is exact, a chance, an expectation value or a matrix is what a simulator with no collector gives after the same visible outcomes, within rounding. Otherwise it may be just one hidden outcome's.
 - A new qubit is exact, and so is one that you've just measured. The rest of its group stays as it was.
 - When the collector measures a qubit, the rest of its group becomes inexact, unless the other outcome's chance was below 10⁻²⁰. So an ancilla that you've uncomputed costs nothing.
 - A merged group is exact just if all its parts were. Nothing else changes it, and a copy of a simulator keeps it.
+
+## Averaging over seeds
+`estimate(first_seed, last_seed, memory_limit, experiment)` runs your experiment once for each seed, in order, including the last. It gives each run a new simulator and the seed, and the run returns a list of numbers. For each place in that list you get the mean and its standard error, which is the sample standard deviation, with n − 1, divided by √n. That's exactly 0 where all the runs agree. Only one simulator exists at a time, and memory doesn't grow with the number of seeds.
+
+```stet
+import lab/qubits { Simulator, Term, estimate }
+
+// A qubit that starts at 1 decays, by meeting 20 others that are each abandoned.
+fn decay(edit sim: Simulator) -> List<F64> {
+  system = sim.allocate(roots: ())
+  sim.apply(:x, system)
+  for _ in 0..20 {
+    bath = sim.allocate(roots: system)
+    sim.controlled(:ry(0.5), [system], bath, roots: system)
+    sim.cnot(bath, system, roots: system)
+  }
+
+  [sim.probability(system), sim.expectation([Term { weight: 1.0, factors: [(system, :z)] }])]
+}
+
+fn main() {
+  estimates = estimate(first_seed: 0, last_seed: 99_999, memory_limit: 128, (edit sim, _seed) => {
+    decay(edit sim)
+  })
+
+  for place, label in ["the chance of 1", "Z"] {
+    found = estimates[place]
+    Console.print("{label} is {found.mean.to_fixed(6)} ± {found.standard_error.to_fixed(6)}")
+  }
+}
+```
+
+    the chance of 1 is 0.281320 ± 0.001299
+    Z is 0.437360 ± 0.002598
+
+The true chance is 0.282736. If the experiment stores objects, name their type, as in `estimate<Node>(…)`.
+
+**Work out purity or entropy from the averaged matrix, and never average them over runs.** They aren't linear in the state, as chances, expectation values and a matrix's entries are. Once half of a Bell pair is collected, the other half has a purity of 1 in every run, but its true purity is ½. So return each entry's `re` and `im` from the experiment, and build the matrix from their means.
+
+An estimate fails with an `EstimateError`. It's `:too_few_seeds` if there are fewer than two, and then nothing runs. Otherwise it stops at the first bad run, with `:failed(seed, error)` for the experiment's own error, `:not_finite(seed)`, or `:wrong_count(seed)` if the run returned more or fewer numbers than the first. To replay that run, give the experiment `Simulator.new(seed, memory_limit)`. The error's type depends on what the experiment can fail with, so a function that runs two experiments with different failures has to `catch` one of them.
 
 ## What's proved, and what's tested
 These are proved, for calls that return:
