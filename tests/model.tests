@@ -2,9 +2,10 @@
 //
 // The model keeps every qubit that there ever was in one array. It can't see the hidden outcomes,
 // so it keeps a branch for each way that they could have come out, and the package has to agree
-// with one of those. Measuring a reachable qubit would agree with none.
+// with one of those. Measuring a reachable qubit would agree with none. It also keeps the state
+// that there would be with no collector, which every qubit that's called exact has to agree with.
 
-import qubits { Gate, Qubit, Ref, Report, Simulator }
+import qubits { Gate, Pauli, Qubit, Ref, Report, Simulator, Term }
 import random { Rng }
 import ../plain { Amplitude }
 
@@ -25,6 +26,8 @@ type Model {
   held_padding: Int = 0,
   loose_padding: Int = 0,
   branches: List<List<Amplitude>> = [[plain.unit]],
+  uncollected: List<Amplitude> = [plain.unit],
+  inexact: Set<Int> = Set(),
   totals: Report = Report {},
   last_load: Int = 0,
 }
@@ -82,7 +85,9 @@ fn Model.collect(edit self, operands: [Int]) {
     }
 
     for qubit in group.filter(qubit => not held.has(qubit)) {
-      @branches = @collapsed(qubit, false) + @collapsed(qubit, true)
+      (if_zero, if_one) = (@collapsed(qubit, false), @collapsed(qubit, true))
+      if not if_zero.is_empty() and not if_one.is_empty() { @inexact.extend(kept) }
+      @branches = if_zero + if_one
       @totals.measured_qubits += 1
     }
 
@@ -104,6 +109,7 @@ fn Model.allocate(edit self) -> Bool {
   if @must_collect(@groups + [[@made]]) { @collect([]) }
   if bytes_of(@groups) + 32 > @limit { return false }
   @branches = @branches.map(branch => plain.joined(branch, [plain.unit, plain.nought]))
+  @uncollected = plain.joined(@uncollected, [plain.unit, plain.nought])
   @groups.push([@made])
   @made += 1
   true
@@ -113,16 +119,23 @@ fn Model.controlled(edit self, gate: Gate, operands: [Int]) -> Bool {
   if @must_collect(@merged(operands)) { @collect(operands) }
   if bytes_of(@merged(operands)) > @limit { return false }
   @groups = @merged(operands)
+  for group in @groups {
+    if group.any(qubit => @inexact.has(qubit)) { @inexact.extend(group) }
+  }
+
   @apply(gate, operands)
   true
 }
 
 fn Model.apply(edit self, gate: Gate, operands: [Int]) {
   for edit branch in @branches { plain.apply(edit branch, gate, operands[1..], operands[0]) }
+  plain.apply(edit @uncollected, gate, operands[1..], operands[0])
 }
 
 fn Model.measure(edit self, qubit: Int, value: Bool) {
   @branches = @collapsed(qubit, value)
+  @uncollected = plain.collapsed(@uncollected, qubit, value)
+  @inexact.retain(other => other != qubit)
   for edit group in @groups { group.retain(member => member != qubit) }
   @groups = @groups.filter(group => not group.is_empty()) + [[qubit]]
 }
@@ -138,7 +151,9 @@ type Trial {
   // of them, so the two only agree if those make no difference.
   foreign: Holder<Qubit, Ref>,
 
+  // One generator chooses the program's steps, and the other what's read after each.
   rng: Rng,
+  questions: Rng,
 }
 
 fn Trial.real(self, holder: Holder<Int, Int>) -> Node {
@@ -261,6 +276,10 @@ fn Trial.intrude(edit self) {
   expect @sim.probability(qubit) fails :foreign(qubit)
   expect @sim.joint_probability(operands.map(operand => (operand, true))) fails :foreign(qubit)
   expect @sim.array_size(qubit) fails :foreign(qubit)
+  expect @sim.is_exact(qubit) fails :foreign(qubit)
+  expect @sim.density_matrix(operands) fails :foreign(qubit)
+  term = Term { weight: 1.0, factors: operands.map(operand => (operand, Pauli.y)) }
+  expect @sim.expectation([term]) fails :foreign(qubit)
   if operands.size == 2 {
     expect @sim.cnot(operands[0], operands[1], ()) fails :foreign(qubit)
   }
@@ -289,7 +308,34 @@ fn Trial.compare(edit self) {
     @model.branches.retain(branch => plain.is_close(plain.probability(branch, outcome), chance))
   }
 
+  @model.branches = @agreeing(copy @model.branches, @model.live())
   expect not @model.branches.is_empty()
+
+  exact = @model.live().filter(number => @sim.is_exact(@handles.qubits[number]))
+  expect exact == @model.live().filter(number => not @model.inexact.has(number))
+  expect not @agreeing([copy @model.uncollected], exact).is_empty()
+}
+
+// Reads a random sum and a random matrix of some of these qubits, and returns the states that have
+// the same answers.
+fn Trial.agreeing(edit self, states: [List<Amplitude>], numbers: [Int]) -> List<List<Amplitude>> {
+  terms = List.filled_by(2, _ => {
+    named = @questions.sample(numbers, @questions.below(max_qubits + 1))
+    (@questions.normal(), named.map(number => (number, Pauli.all[@questions.below(3)])))
+  })
+
+  sum = @sim.expectation(terms.map(((weight, factors)) => {
+    Term { weight, factors: factors.map(((number, pauli)) => (@handles.qubits[number], pauli)) }
+  }))
+
+  asked = @questions.sample(numbers, @questions.below(5))
+  matrix = @sim.density_matrix(asked.map(number => @handles.qubits[number]))
+  states.filter(state => {
+    plain.is_close(
+      sum,
+      terms.sum(((weight, factors)) => weight * plain.expectation(state, factors)),
+    ) and plain.is_matrix(matrix, plain.density_matrix(state, asked))
+  })
 }
 
 fn run_trial(
@@ -304,6 +350,7 @@ fn run_trial(
     handles: Holder<Qubit, Ref> {},
     foreign,
     rng: random.stream(seed, 99),
+    questions: random.stream(seed, 100),
   }
 
   for _ in 0..60 {
