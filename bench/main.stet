@@ -3,7 +3,7 @@
 // Its argument is the large group's number of qubits. Times go to standard error. Standard output
 // has only results, which are the same on every run.
 
-import qubits { Qubit, Ref, Simulator, both }
+import qubits { Pauli, Qubit, Ref, Simulator, Term, both }
 
 const small_jobs = 1_000_000
 
@@ -15,6 +15,7 @@ fn main() -> u8 {
   if not 16 <= count <= 40 { return usage() }
   large_group(count)
   round_trip(count)
+  readings()
   small_groups()
   0
 }
@@ -51,6 +52,13 @@ fn large_group(count: Int) {
     timed("cnot from bit {bit}", () => sim.cnot(held[bit], held[5], held))
   }
 
+  for pauli in Pauli.all {
+    term = Term { weight: 1.0, factors: held.map(qubit => (qubit, pauli)) }
+    timed("expect {pauli} on every qubit", () => { _ = sim.expectation([term]) })
+  }
+
+  timed("a matrix of 2 qubits", () => { _ = sim.density_matrix([held[0], held[count - 1]]) })
+
   for bit in [count - 1, 8, 1, 0] {
     held.remove(bit)
     timed("collect bit {bit}", () => sim.collect(held))
@@ -85,6 +93,40 @@ fn round_trip(count: Int) {
   for k, qubit in kept { sim.apply(:rx(-F64(2 * k + 2)), qubit) }
   fidelity = sim.joint_probability(kept.map(qubit => (qubit, false)))
   Console.print("fidelity {fidelity.to_fixed(12)} in {sim.bytes_used()} bytes")
+}
+
+// Reads 18 qubits while they're separate, and again once they share an array of 16 pages. The merge
+// changes no state, so the two have to agree.
+fn readings() {
+  var sim = Simulator.new(1, 16 << 18)
+  all = List.filled_by(18, _ => sim.allocate(()))
+  for k, qubit in all {
+    sim.apply(:ry(0.3 + 0.1 * F64(k)), qubit)
+    sim.apply(:rz(1.0 + F64(k)), qubit)
+  }
+
+  separate = read_out(sim, all)
+  sim.controlled(:phase(0.0), all[1..], all[0], all)
+  merged = read_out(sim, all)
+  gaps = List.filled_by(merged.size, k => (merged[k] - separate[k]).abs())
+  Console.print("{gaps.count(gap => gap < 1e-12)} of {gaps.size} readings agree")
+  Console.print("the readings' gaps add up to {gaps.sum()}")
+}
+
+// Each list of bits has some that pick a row and some that pick a page. Bit 0 picks a lane.
+fn read_out(sim: Simulator, all: [Qubit]) -> List<F64> {
+  var numbers = List<F64>()
+  for bits in [[17, 0, 5][..], [3, 16][..], [9, 0, 17, 1, 13, 14, 4, 15, 8, 2][..]] {
+    asked = bits.map(bit => all[bit])
+    for shift in 0..3 {
+      factors = List.filled_by(asked.size, k => (asked[k], Pauli.all[(k + shift) % 3]))
+      numbers.push(sim.expectation([Term { weight: 1.0, factors }]))
+    }
+
+    for entry in sim.density_matrix(asked).flatten() { numbers.extend([entry.re, entry.im]) }
+  }
+
+  numbers
 }
 
 fn small_groups() {

@@ -1,8 +1,9 @@
-// Measures the most memory that the process really holds, first as it abandons millions of qubits,
-// and then as it fills a memory limit of 256 MB again and again. It only runs on Linux.
+// Measures the most memory that the process really holds, first as it abandons millions of qubits
+// and runs millions of seeds, and then as it fills a memory limit of 256 MB again and again. It
+// only runs on Linux.
 
 import io
-import qubits { Qubit, Simulator, both }
+import qubits { Pauli, Qubit, Simulator, Term, both, estimate }
 
 const count = 24
 
@@ -14,6 +15,7 @@ const memory_limit = (16 << count) + 32
 const allowance = 32 << 20
 
 data OverLimit { step: Text, peak_bytes: Int }
+data TooSlow { step: Text, time: Duration }
 
 fn peak_bytes() -> Int {
   (_, rest) = io.read_text("/proc/self/status").cut_text("VmHWM:")
@@ -48,6 +50,54 @@ fn abandon_checks() {
   check_peak(step, 32_000_000)
 }
 
+// Keeping each run's numbers would take 64 MB.
+fn run_many_seeds() {
+  found = estimate(1, 2_000_000, 32, (edit sim, seed) => {
+    List.filled(4, F64(seed) + sim.probability(sim.allocate(())))
+  }) catch error {
+    panic("one qubit always fits, but {error}")
+  }
+
+  step = "run two million seeds"
+  Console.print("{step}: the mean is {found[3].mean.to_fixed(6)}")
+  check_peak(step, 32_000_000)
+}
+
+fn in_a_second<E>(step: Str, read: fn() -> Text fails E) fails E | TooSlow {
+  start = Clock.monotonic()
+  Console.print("{step}: {read()}")
+  time = Clock.monotonic() - start
+  if time >= 1s { fail TooSlow { step, time } }
+}
+
+// Fills a limit of exactly 256 MB with qubits that are all 0 or all 1, and reads them. There are
+// two runs, and there's only room for one of their simulators.
+fn read_a_full_limit() {
+  _ = estimate(1, 2, 16 << count, (edit sim, seed) => {
+    var all: List<Qubit> = [sim.allocate(())]
+    sim.apply(:h, all[0])
+    for k in 1..count {
+      all.push(sim.allocate(all))
+      sim.cnot(all[0], all[k], all)
+    }
+
+    for y_count in [0, 2] {
+      factors = List.filled_by(count, k => (all[k], if k < y_count { Pauli.y } else { Pauli.x }))
+      in_a_second("{y_count} y and the rest x", () => {
+        sim.expectation([Term { weight: 1.0, factors }]).to_fixed(12)
+      })
+    }
+
+    in_a_second("the ends' matrix", () => {
+      entries = sim.density_matrix([all[0], all[count - 1]]).flatten()
+      entries.map(entry => "{entry.re.round_to(12)}+{entry.im.round_to(12)}i").join(" ")
+    })
+
+    check("read with seed {seed}", sim)
+    List<F64>()
+  })
+}
+
 // Adds qubits to a group until it has this many. Each is the control of the gate that merges it, so
 // that the smaller group is named first.
 fn grow(edit sim: Simulator, edit group: List<Qubit>, size: Int, others: [Qubit]) {
@@ -60,7 +110,11 @@ fn grow(edit sim: Simulator, edit group: List<Qubit>, size: Int, others: [Qubit]
 }
 
 fn main() {
-  abandon_checks()  // This has to come first, since the peak never goes down.
+  // These two have to come first, since the peak never goes down.
+  abandon_checks()
+  run_many_seeds()
+
+  read_a_full_limit()
 
   var sim = Simulator.new(1, memory_limit), large = List<Qubit>()
   grow(edit sim, edit large, count, [])

@@ -17,6 +17,15 @@ for cores in 1 4; do
   STET_CORES=$cores "$work/memory" > "$work/steps"
   diff - "$work/steps" <<END
 abandon five million checks: at most 3640 qubits, 0 measured
+run two million seeds: the mean is 1000000.500000
+0 y and the rest x: 1.000000000000
+2 y and the rest x: -1.000000000000
+the ends' matrix: 0.5+0i 0+0i 0+0i 0+0i 0+0i 0+0i 0+0i 0+0i 0+0i 0+0i 0+0i 0+0i 0+0i 0+0i 0+0i 0.5+0i
+read with seed 1: 256 MB in use
+0 y and the rest x: 1.000000000000
+2 y and the rest x: -1.000000000000
+the ends' matrix: 0.5+0i 0+0i 0+0i 0+0i 0+0i 0+0i 0+0i 0+0i 0+0i 0+0i 0+0i 0+0i 0+0i 0+0i 0+0i 0.5+0i
+read with seed 2: 256 MB in use
 build one group: 256 MB in use
 remove bit 0: 128 MB in use
 build a second group in the half that it freed: 256 MB in use
