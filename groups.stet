@@ -71,7 +71,7 @@ pub fn Register.allocate(edit self) -> Qubit {
   claim not (old self).has(result) and @array_size(result) == 2
   claim every other: Qubit { @has(other) == (other == result or (old self).has(other)) }
   claim @amplitudes == old @amplitudes + 2 and @qubit_count() == (old self).qubit_count() + 1
-  claim @joins_nothing(old self)
+  claim @joins_nothing(old self) and not @is_inexact(result)
   claim every other: Qubit {
     if (old self).has(other) { @keeps_array_of(old self, other) }
   }
@@ -104,6 +104,11 @@ fn Register.measure_out(edit self, id: GroupId, bit: Bit, is_hidden: Bool, edit 
   }
 
   claim @keeps_groups_apart_from(old self, id) and @keeps_homes(old self)
+  claim @stays_inexact(old self)
+
+  claim last State.remove returned removed
+    and @groups[id].is_exact
+      == (before.is_exact and (not is_hidden or removed.other_chance < 1e-20))
 
   // Measuring any other bit would halve the array too, but would collapse a qubit that's staying.
   claim before State.remove(state, measured, _) {
@@ -180,12 +185,15 @@ pub fn Register.merge(edit self, qubits: [Qubit]) {
     }
   }
 
+  claim @is_inexact(qubits[0]) == (old self).has_inexact(qubits)
+
   spec before = self
   ids = @groups_of(qubits)
   home = ids[0]
   for k in 1..ids.size {
     invariant @groups.has(home) and @groups[home].state.size == before.product_of_sizes(ids[..k])
     invariant @amplitudes == before.total_if_merged(ids[..k])
+    invariant @is_inexact_group(home) == any j in 0..k { before.is_inexact_group(ids[j]) }
     invariant every later in k..ids.size {
       identical(@groups.get(ids[later]), before.groups.get(ids[later]))
     }
@@ -216,6 +224,7 @@ fn Register.absorb(edit self, home: GroupId, id: GroupId) {
   claim @groups.has(home) and @groups[home].state.size == large * small
   claim @amplitudes == old @amplitudes - large - small + large * small
   claim @amplitudes >= old @amplitudes and @homes.size == old @homes.size
+  claim @groups[home].is_exact == (old @groups[home].is_exact and old @groups[id].is_exact)
   claim every other: GroupId {
     other == home or other == id or identical(@groups.get(other), (old @groups).get(other))
   }
@@ -262,6 +271,7 @@ fn Register.absorb(edit self, home: GroupId, id: GroupId) {
 pub fn Register.apply(edit self, matrix: Matrix, controls: [Qubit], target: Qubit) {
   claim @amplitudes == old @amplitudes and identical(@homes, old @homes)
   claim @keeps_arrays_apart_from(old self, [target])
+  claim every qubit: Qubit { @is_inexact(qubit) == (old self).is_inexact(qubit) }
 
   edit group = @groups[@homes[target]]
   var mask = 0
@@ -276,6 +286,9 @@ pub fn Register.measure(edit self, qubit: Qubit, edit rng: Rng) -> Bool {
   claim every other: Qubit { @has(other) == (old self).has(other) }
   claim @joins_nothing(old self) and @keeps_arrays_apart_from(old self, [qubit])
   claim every other: Qubit { @shares_array(qubit, other) == (other == qubit) }
+  claim every other: Qubit {
+    @is_inexact(other) == (other != qubit and (old self).is_inexact(other))
+  }
 
   home = @homes[qubit]
   edit group = @groups[home]
@@ -377,14 +390,15 @@ pub data Swept {
 pub fn Register.sweep(edit self, held: Set<Qubit>, edit rng: Rng) -> Swept {
   claim every qubit: Qubit { @has(qubit) == ((old self).has(qubit) and held.has(qubit)) }
   claim @amplitudes <= old @amplitudes
-  claim @keeps_homes(old self)
+  claim @keeps_homes(old self) and @stays_inexact(old self)
 
   // A group that's wholly held isn't disturbed at all.
   claim @keeps_held_groups(old self, held)
 
-  // A qubit is only measured if it isn't held, and another in its group is.
-  claim before Register.measure_out(register, id, bit, _, _) {
-    register.groups.get(id) is some(group)
+  // A qubit is only measured if it isn't held, and another in its group is. Its outcome is hidden.
+  claim before Register.measure_out(register, id, bit, is_hidden, _) {
+    is_hidden
+      and register.groups.get(id) is some(group)
       and bit < group.members.size
       and not held.has(group.members[bit])
       and any member in group.members { held.has(member) }
@@ -405,7 +419,7 @@ pub fn Register.sweep(edit self, held: Set<Qubit>, edit rng: Rng) -> Swept {
     }
 
     invariant @amplitudes <= before.amplitudes and @keeps_homes(before)
-    invariant @keeps_held_groups(before, held)
+    invariant @keeps_held_groups(before, held) and @stays_inexact(before)
 
     if @groups[id].is_in_use(held) {
       swept.measured_qubits += @measure_unheld(id, held, edit rng)
@@ -445,7 +459,7 @@ fn Register.measure_unheld(edit self, id: GroupId, held: Set<Qubit>, edit rng: R
   }
 
   claim @amplitudes <= old @amplitudes and @keeps_groups_apart_from(old self, id)
-  claim @keeps_homes(old self)
+  claim @keeps_homes(old self) and @stays_inexact(old self)
   claim if (old self).is_wholly_held(id, held) { identical(self, old self) }
 
   spec before = self
@@ -458,7 +472,7 @@ fn Register.measure_unheld(edit self, id: GroupId, held: Set<Qubit>, edit rng: R
     }
 
     invariant @amplitudes <= before.amplitudes and @keeps_groups_apart_from(before, id)
-    invariant @keeps_homes(before)
+    invariant @keeps_homes(before) and @stays_inexact(before)
     invariant if before.is_wholly_held(id, held) { identical(self, before) }
 
     if not held.has(@groups[id].members[bit]) {
@@ -485,6 +499,26 @@ pub spec fn Register.shares_array(self, first: Qubit, second: Qubit) -> Bool {
 // Whether a gate on these operands would involve this qubit's array.
 pub spec fn Register.touches(self, operands: [Qubit], qubit: Qubit) -> Bool {
   any operand in operands { @shares_array(operand, qubit) }
+}
+
+// Whether this qubit is live, and a hidden outcome may have affected its group.
+pub spec fn Register.is_inexact(self, qubit: Qubit) -> Bool {
+  @homes.get(qubit) is some(id) and @is_inexact_group(id)
+}
+
+spec fn Register.is_inexact_group(self, id: GroupId) -> Bool {
+  @groups.get(id) is some(group) and not group.is_exact
+}
+
+pub spec fn Register.has_inexact(self, qubits: [Qubit]) -> Bool {
+  any qubit in qubits { @is_inexact(qubit) }
+}
+
+// Whether each qubit that was inexact still is, unless it's gone.
+pub spec fn Register.stays_inexact(self, before: Register) -> Bool {
+  every qubit: Qubit {
+    if before.is_inexact(qubit) and @has(qubit) { @is_inexact(qubit) }
+  }
 }
 
 // Whether no two qubits share an array that didn't before.

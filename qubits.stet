@@ -141,6 +141,16 @@ pub type Simulator<Object: Traced + Owned = ()> {
     @register.joins_nothing(old @register)
   }
 
+  // Only measuring a qubit can hide that a hidden outcome may have affected it.
+  claim every pub method except [measure, object] { @register.stays_inexact(old @register) }
+
+  // A call that neither collects, merges nor measures makes nothing inexact either.
+  claim every pub method except [allocate, controlled, cnot, collect, measure, object] {
+    every qubit: Qubit {
+      @register.is_inexact(qubit) == (old @register).is_inexact(qubit)
+    }
+  }
+
   // The collector never uses up one of the program's draws.
   claim every pub method except [measure, object] { identical(@visible_draws, old @visible_draws) }
 
@@ -175,6 +185,7 @@ pub fn Simulator.allocate(edit self, roots: any Traced) -> Qubit fails Error {
   claim @keeps_reachable(old self, holdings_of(roots), [])
   claim @spares_groups_in_use(old self, holdings_of(roots), [])
   claim if succeeds { result.seed == @seed() and @register.array_size(result) == 2 }
+  claim if succeeds { not @register.is_inexact(result) }
   claim if succeeds { @piles_up_no_garbage(old self, holdings_of(roots), [result]) }
   claim if fails {
     (fails :over_memory_limit(_))
@@ -241,6 +252,8 @@ pub fn Simulator.controlled(
     every control in controls { @register.shares_array(control, target) }
   }
 
+  claim if succeeds { @is_as_exact_as_its_parts(old self, controls + [target]) }
+
   // A valid gate is only refused if it didn't fit, and still doesn't once all the garbage is gone.
   spec involved = controls + [target]
   claim if gate.has_finite_angle() and (old self).are_valid(involved) {
@@ -285,6 +298,9 @@ fn Simulator.merge(edit self, operands: [Qubit], roots: any Traced) fails Error 
     every operand in operands { @register.shares_array(operands[0], operand) }
   }
 
+  claim @register.stays_inexact(old @register)
+  claim if succeeds { @is_as_exact_as_its_parts(old self, operands) }
+
   if @should_collect(@register.amplitudes_if_merged(operands), @qubit_count()) {
     _ = @collect_keeping(holdings_of(roots), operands)
     proof groups.removals_never_enlarge_a_merge(old @register, @register, operands)
@@ -306,6 +322,7 @@ pub fn Simulator.cnot(edit self, control: Qubit, target: Qubit, roots: any Trace
   }
 
   claim if succeeds { @register.shares_array(control, target) }
+  claim if succeeds { @is_as_exact_as_its_parts(old self, [control, target]) }
   claim if (old self).has(control) and (old self).has(target) and control != target {
     @collects_just_when_due(old self, holdings_of(roots), [control, target])
       and (succeeds
@@ -327,6 +344,9 @@ pub fn Simulator.measure(edit self, qubit: Qubit) -> Bool fails Error {
   claim if fails { identical(self, old self) }
   claim @has_lost_nothing(old self) and @register.keeps_arrays_apart_from(old @register, [qubit])
   claim identical(@hidden_draws, old @hidden_draws)
+  claim every other: Qubit {
+    @register.is_inexact(other) == (other != qubit and (old @register).is_inexact(other))
+  }
 
   @check_live(qubit)
   @register.measure(qubit, edit @visible_draws)
@@ -355,6 +375,17 @@ pub fn Simulator.joint_probability(self, outcome: [(Qubit, Bool)]) -> F64 fails 
 // Returns the expectation value of the sum of these terms, without disturbing anything. Like
 // `probability`, it's the value given the hidden outcomes so far.
 pub fn Simulator.expectation(self, terms: [Term]) -> F64 fails Error {
+  spec has_finite_weights = every term in terms { term.weight.is_finite() }
+  claim (fails :weight_not_finite) == not has_finite_weights
+  claim succeeds == (has_finite_weights and every term in terms { @are_valid(term.qubits()) })
+  claim every qubit: Qubit {
+    (fails :foreign(qubit))
+      == (has_finite_weights and any k in 0..terms.size {
+        @is_first_foreign(terms[k].qubits(), qubit)
+          and every j in 0..k { @are_valid(terms[j].qubits()) }
+      })
+  }
+
   if not terms.all(term => term.weight.is_finite()) { fail :weight_not_finite }
   for term in terms { @check_operands(term.qubits()) }
 
@@ -373,6 +404,12 @@ pub fn Simulator.expectation(self, terms: [Term]) -> F64 fails Error {
 // Careful: it's the matrix given the hidden outcomes so far. For purity or entropy, average the
 // matrix over seeds first.
 pub fn Simulator.density_matrix(self, qubits: [Qubit]) -> List<List<Complex>> fails Error {
+  claim (fails :too_many_qubits) == (qubits.size > 10)
+  claim succeeds == (qubits.size <= 10 and @are_valid(qubits))
+  claim every qubit: Qubit {
+    (fails :foreign(qubit)) == (qubits.size <= 10 and @is_first_foreign(qubits, qubit))
+  }
+
   if qubits.size > max_matrix_qubits { fail :too_many_qubits }
   @check_operands(qubits)
   @register.density_matrix(qubits)
@@ -381,6 +418,10 @@ pub fn Simulator.density_matrix(self, qubits: [Qubit]) -> List<List<Complex>> fa
 // Returns false if a hidden outcome may have affected this qubit's group. What's read of exact
 // qubits is what a simulator with no collector would give after the same visible outcomes.
 pub fn Simulator.is_exact(self, qubit: Qubit) -> Bool fails Error {
+  claim succeeds == @has(qubit)
+  claim (fails :foreign(qubit)) == (qubit.seed != @seed())
+  claim if succeeds { result == not @register.is_inexact(qubit) }
+
   @check_live(qubit)
   @register.is_exact(qubit)
 }
@@ -422,6 +463,7 @@ fn Simulator.collect_keeping(edit self, roots: Holdings, operands: [Qubit]) -> R
   claim @has_just_reachable(old self, roots, operands)
   claim @spares_groups_in_use(old self, roots, operands)
   claim @register.joins_nothing(old @register) and @register.keeps_homes(old @register)
+  claim @register.stays_inexact(old @register)
   claim @totals.collections == old @totals.collections + 1 and @last_load == @load()
 
   // The sweep is the only way that it measures, and a sweep removes each qubit that it measures.
@@ -502,7 +544,10 @@ fn Simulator.check_live(self, qubit: Qubit) fails Error {
 
 fn Simulator.check_operands(self, operands: [Qubit]) fails Error {
   claim succeeds == @are_valid(operands)
-  claim never (fails :over_memory_limit(_))
+  claim if fails {
+    (fails :collected(_)) or (fails :foreign(_)) or (fails :repeated(_))
+  }
+
   claim every qubit: Qubit {
     (fails :foreign(qubit)) == @is_first_foreign(operands, qubit)
   }
@@ -543,6 +588,16 @@ pub fn estimate<Object: Traced + Owned, Failure>(
   memory_limit: Size,
   experiment: fn(edit Simulator<Object>, Int) -> List<F64> fails Failure,
 ) -> List<Estimate> fails EstimateError<Failure> {
+  claim (fails :too_few_seeds) == (last_seed - first_seed < 1)
+  claim before run_alone(seed, limit, _) {
+    first_seed < last_seed
+      and seed == first_seed + run_alone.calls.size
+      and seed <= last_seed
+      and limit == memory_limit
+  }
+
+  claim if succeeds { run_alone.calls.size == last_seed - first_seed + 1 }
+
   if last_seed <= first_seed { fail :too_few_seeds }
 
   var running = run_alone(first_seed, memory_limit, experiment).map(number => Average(number))
@@ -595,6 +650,17 @@ spec fn Simulator.merges_only(self, before: Simulator<Object>, operands: [Qubit]
   @register.joins_only(before.register, operands)
     and (@has_collected_since(before)
       or @register.keeps_arrays_apart_from(before.register, operands))
+}
+
+// Whether the operands' group is inexact just if one of them was. A collection may add to that.
+spec fn Simulator.is_as_exact_as_its_parts(
+  self,
+  before: Simulator<Object>,
+  operands: [Qubit],
+) -> Bool {
+  @has_collected_since(before) or every operand in operands {
+    @register.is_inexact(operand) == before.register.has_inexact(operands)
+  }
 }
 
 // Whether each qubit that was live and reachable before a call is still live after it.
