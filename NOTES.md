@@ -29,6 +29,4 @@ None.
 - The collector and `measure` draw from separate streams of the seed. Neither is `random.new(seed)`, or `random.stream(seed, i)` for any i from 0 up to 2⁶¹, so a program can use the same seed for its own choices.
 - Copying a simulator copies its arrays and its generators, and takes no new seed. Each copy has its own limit and load, and the handles made so far work in both.
 - Terms are added exactly and rounded once, so their order makes no difference, and large ones that cancel don't hide a small one. A sum that's too large for a float is an infinity.
-- If the collector draws an outcome whose own chance was below 10⁻²⁰, that outcome wasn't certain, and the group becomes inexact.
-- An estimate's range includes both its first and its last seed, and has none if the last is below the first.
 - If a run of an estimate returns both a number that isn't finite and the wrong count of numbers, the error is the first of those. Runs that all return no numbers give an empty list.
