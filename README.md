@@ -148,13 +148,13 @@ These are proved, for calls that return:
 - Each handle has the seed that you gave its simulator. `has` is false for a foreign qubit, `object` gives none for a foreign `Ref`, and a call fails with `:foreign` when its first bad argument is a foreign qubit. Only a simulator's own handles count in what's reachable, so foreign ones keep nothing alive.
 - Only `measure` draws from the program's generator, and it never draws from the collector's.
 - `expectation`, `density_matrix` and `is_exact` can't change a simulator, since they're only lent it to read. They succeed just when their arguments are valid, however full the limit is, and a bad weight or too many qubits is refused before any bad qubit.
-- A new qubit is exact. `measure` makes its qubit exact and changes no other's exactness, and no other call makes an inexact qubit exact. Unless a gate collects, the group that it merges is exact just if all its parts were. A collection doesn't change the exactness of a group that's wholly reachable, and when it measures a qubit of an exact group, the rest stay exact just if the chance that it found for the other outcome was below 10⁻²⁰.
+- A new qubit is exact. `measure` makes its qubit exact and changes no other's exactness, and no other call makes an inexact qubit exact. Unless a gate collects, the group that it merges is exact just if all its parts were. A collection doesn't change the exactness of a group that's wholly reachable. The step that makes one hidden measurement leaves an exact group exact just if the chance that it found for the other outcome was below 10⁻²⁰, and what a whole collection makes of those steps is only tested.
 - `estimate` refuses fewer than two seeds with no run. Otherwise it starts one run for each seed, in order, and has made them all if it succeeds. That's proved for the experiments in this package, and what happens inside a run is only tested.
 
 Those proofs stop in three places. They take as given which handles are inside one value, such as the roots or an object. They count the amplitudes, and don't say what a gate, a merge, a measurement or a reading makes of their values, or that a measurement keeps the right half. And they don't see spare room, the allocator, or what's held while a call runs. So these are only tested:
 - Tracing finds every handle in each kind of value and container. If you write a `trace` of your own, nothing checks that.
 - Gates, merges and measurements give the right amplitudes, even for tiny and huge angles. They're compared with a plain simulator, and the optimized code is run on 24 qubits.
-- Expectation values, density matrices and the chance of a measurement's other outcome are right. Every product of Pauli operators on 5 qubits, and the matrix of every set of 6, is compared with a plain simulator. test/memory.sh reads a full limit of 256 MB, in under a second and within 32 MB of it.
+- Expectation values, density matrices and the chance of a measurement's other outcome are right. Every product of Pauli operators on a group of 5 qubits, and the matrix of every subset of a group of 6, is compared with a plain simulator. test/memory.sh reads a full limit of 256 MB, in under a second and within 32 MB of it.
 - What's read of exact qubits is what a simulator with no collector gives. Random programs are compared with one after every step.
 - Each run of an estimate is what its seed gives alone, and the first bad run stops it. Its means and errors match the textbook's to 12 digits, even for numbers that are huge, tiny or close together. test/memory.sh runs two million seeds in under 32 MB, and two seeds that each fill 256 MB in the room for one.
 - Survivors keep their probabilities. Their density matrix, averaged exactly over both hidden outcomes, is unchanged to 10⁻¹², and their statistics over 4,000 seeds match a run with no collector.
