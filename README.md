@@ -42,6 +42,7 @@ demo/main.stet is a longer example, which teleports a qubit 100 times in 4 KB. R
 | `controlled(gate, controls, target, roots)` | Merges the qubits' groups, and applies the gate where every control is 1. |
 | `cnot(control, target, roots)` | The same, for `:x` and one control. |
 | `measure(qubit)` | Returns true for 1. |
+| `reset(qubit)` | Makes the qubit 0, in an array of its own, and keeps its handle. |
 | `probability(qubit)`, `joint_probability([(qubit, value), …])` | Returns a chance, without disturbing anything. |
 | `expectation(terms)` | Returns the expectation value of a sum of Pauli terms. |
 | `density_matrix(qubits)` | Returns the reduced density matrix of up to 10 qubits. |

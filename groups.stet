@@ -304,6 +304,28 @@ pub fn Register.measure(edit self, qubit: Qubit, edit rng: Rng) -> Bool {
   outcome
 }
 
+// Leaves a qubit as a new one is. If it shares an array, it's first measured out of that. Nobody is
+// told the outcome, so the rest of the group fares just as if the qubit had been collected.
+pub fn Register.reset(edit self, qubit: Qubit, edit rng: Rng) {
+  // It measures no other qubit.
+  claim before Register.measure_out(register, id, bit, is_hidden, _) {
+    is_hidden and register.groups.get(id) is some(group) and group.members.get(bit) == qubit
+  }
+
+  claim never uses State.remove except [Register.measure_out]
+
+  home = @homes[qubit]
+  edit group = @groups[home]
+  if group.members.size == 1 {
+    group.state = State(false, @page_bits)
+    group.is_exact = true
+    return
+  }
+
+  _ = @measure_out(home, group.bit_of(qubit), is_hidden: true, edit rng)
+  @add_alone(qubit, false)
+}
+
 // Returns the chance that each qubit would be measured to have its value. Groups are independent,
 // so their chances multiply.
 pub fn Register.probability(self, outcome: [(Qubit, Bool)]) -> F64 {

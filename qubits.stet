@@ -104,7 +104,7 @@ pub type Simulator<Object: Traced + Owned = ()> {
   register: Register,
   objects: Objects<Object>,
 
-  // The collector has its own generator, so it never uses up a draw of the program's measurements.
+  // Collections and resets have their own generator, so they never use up a draw of `measure`.
   visible_draws: Rng,
   hidden_draws: Rng,
 
@@ -154,9 +154,10 @@ pub type Simulator<Object: Traced + Owned = ()> {
   // The collector never uses up one of the program's draws.
   claim every pub method except [measure, object] { identical(@visible_draws, old @visible_draws) }
 
-// A qubit is only measured if the program asks for that, or by a sweep, which then removes it.
+// A qubit is only measured if the program measures or resets it, or by a sweep that removes it.
 claim never uses Register.measure except [Simulator.measure]
-claim never uses State.remove except [Simulator.measure, Register.sweep]
+claim never uses Register.reset except [Simulator.reset]
+claim never uses State.remove except [Simulator.measure, Register.reset, Register.sweep]
 
 // A program may give the same seed to generators of its own, and `random.new` is that seed's stream
 // 0. So these are numbers that no program would count to. The digits spell "qubits".
@@ -352,10 +353,19 @@ pub fn Simulator.measure(edit self, qubit: Qubit) -> Bool fails Error {
   @register.measure(qubit, edit @visible_draws)
 }
 
+// Makes a qubit 0, in an array of its own, and keeps its handle. That needs no memory, so it never
+// collects.
+//
+// Careful: it leaves a shared array by a hidden measurement, which can make the others inexact.
+pub fn Simulator.reset(edit self, qubit: Qubit) fails Error {
+  @check_live(qubit)
+  @register.reset(qubit, edit @hidden_draws)
+}
+
 // Returns the chance that measuring the qubit would give 1, without disturbing it.
 //
-// Careful: that's the chance given the hidden outcomes so far, so a collection can change it. It's
-// the average over seeds that a collection leaves alone, and so the statistics of `measure`.
+// Careful: that's the chance given the hidden outcomes so far, so a collection or a reset can
+// change it. It's the average over seeds that they leave alone, and so the statistics of `measure`.
 pub fn Simulator.probability(self, qubit: Qubit) -> F64 fails Error {
   claim (fails :foreign(qubit)) == (qubit.seed != @seed())
 
