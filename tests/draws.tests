@@ -14,8 +14,8 @@ fn is_likely(ones: Int, chance: F64) -> Bool {
 }
 
 // A qubit that's alone and one that's in a group are measured by different code, and the collector
-// has a generator of its own.
-type Way = alone | in_group | hidden
+// has a generator of its own, which resets share.
+type Way = alone | in_group | hidden | reset
 
 // Makes a qubit that has this chance of being 1, and returns how a measurement of it came out. A
 // hidden outcome shows in the partner that the qubit was entangled with.
@@ -28,7 +28,7 @@ fn toss(edit sim: Simulator, way: Way, chance: F64) -> Bool {
   sim.cnot(coin, partner, ())
   if way == :in_group { return sim.measure(coin) }
 
-  expect sim.collect(partner).measured_qubits == 1
+  if way == :reset { sim.reset(coin) } else { expect sim.collect(partner).measured_qubits == 1 }
   sim.probability(partner) > 0.5
 }
 

@@ -1,6 +1,6 @@
 // Tests resetting a qubit. test/memory.sh resets one of a group that fills 256 MB.
 
-import qubits { Gate, Pauli, Qubit, Report, Simulator, Term }
+import qubits { Complex, Gate, Pauli, Qubit, Report, Simulator, Term }
 import ../plain { is_close }
 
 const gibibyte = 1 << 30
@@ -119,4 +119,57 @@ test "a reset leaves the others exact just if its other outcome's chance is belo
   sim.apply(:ry(angle), t)
   sim.reset(t)
   expect sim.is_exact(a) == stays_exact and sim.is_exact(t)
+}
+
+// Entangles four qubits, with amplitudes that are all different.
+fn tangle(edit sim: Simulator) -> List<Qubit> {
+  all = List.filled_by(4, _ => sim.allocate(()))
+  for k, qubit in all { sim.apply(:ry(0.9 + 0.4 * F64(k)), qubit) }
+  for k, qubit in all {
+    sim.controlled(:rx(1.0 + F64(k)), [qubit], all[(k + 1) % 4], all)
+  }
+
+  all
+}
+
+// A run has one of just two results. Weighting those by their true chances leaves no sampling
+// error, so how often each comes up is checked apart from that.
+test "averaged over seeds, a reset leaves the others' density matrix as it was" {
+  place = each(0..4)
+  var untouched = Simulator.new(0, gibibyte), results = List<List<Complex>>()
+  var kept = tangle(edit untouched)
+  chance_of_one = untouched.probability(kept.remove(place))
+  before = untouched.density_matrix(kept).flatten()
+  for seed in 0..2000 {
+    var sim = Simulator.new(seed, gibibyte)
+    var others = tangle(edit sim)
+    sim.reset(others.remove(place))
+    results.push(sim.density_matrix(others).flatten())
+  }
+
+  first = results[0]
+  second = results.first_where(result => result != first) else panic("both outcomes come up")
+  expect results.all(result => result == first or result == second)
+
+  share = F64(results.count(result => result == first)) / 2000.0
+  expect [chance_of_one, 1.0 - chance_of_one].any(chance => {
+    gaps = List.filled_by(64, k => first[k] * chance + second[k] * (1.0 - chance) - before[k])
+    gaps.all(gap => is_close(gap.re, 0.0) and is_close(gap.im, 0.0))
+      and (share - chance).abs() < 4.0 * (chance * (1.0 - chance) / 2000.0).sqrt()
+  })
+}
+
+fn coin_flips(seed: Int, resets: Bool) -> List<Bool> {
+  var sim = Simulator.new(seed, gibibyte)
+  coin = sim.allocate(())
+  all = tangle(edit sim)
+  List.filled_by(32, round => {
+    if resets { sim.reset(all[round % 4]) }
+    sim.apply(:h, coin)
+    sim.measure(coin)
+  })
+}
+
+test "a reset doesn't use up the program's draws" (seed: Int) {
+  expect coin_flips(seed, true) == coin_flips(seed, false)
 }
