@@ -2,14 +2,18 @@
 //
 // The model keeps every qubit that there ever was in one array. It can't see the hidden outcomes,
 // so it keeps a branch for each way that they could have come out, and the package has to agree
-// with one of those. Measuring a reachable qubit would agree with none. It also keeps the state
-// that there would be with no collector, which every qubit that's called exact has to agree with.
+// with one of those. Measuring a reachable qubit would agree with none. It also keeps the states
+// that there would be with no collector, one for each way that the resets could have come out.
+// Every qubit that's called exact has to agree with all of those.
 
 import qubits { Gate, Pauli, Qubit, Ref, Report, Simulator, Term }
 import random { Rng }
 import ../plain { Amplitude }
 
 const max_qubits = 7
+
+// Each reset can double the model's states, so a program only resets while it has fewer than this.
+const many_states = 16
 
 // What the roots or an object hold. The model numbers things in the order that they were made.
 data Holder<Q, R> { qubits: List<Q> = [], objects: List<R> = [] }
@@ -26,7 +30,7 @@ type Model {
   held_padding: Int = 0,
   loose_padding: Int = 0,
   branches: List<List<Amplitude>> = [[plain.unit]],
-  uncollected: List<Amplitude> = [plain.unit],
+  uncollected: List<List<Amplitude>> = [[plain.unit]],
   inexact: Set<Int> = Set(),
   totals: Report = Report {},
   last_load: Int = 0,
@@ -85,9 +89,8 @@ fn Model.collect(edit self, operands: [Int]) {
     }
 
     for qubit in group.filter(qubit => not held.has(qubit)) {
-      (if_zero, if_one) = (@collapsed(qubit, false), @collapsed(qubit, true))
-      if not if_zero.is_empty() and not if_one.is_empty() { @inexact.extend(kept) }
-      @branches = if_zero + if_one
+      if @is_uncertain(qubit) { @inexact.extend(kept) }
+      @branches = collapsed(@branches, qubit, false) + collapsed(@branches, qubit, true)
       @totals.measured_qubits += 1
     }
 
@@ -98,10 +101,21 @@ fn Model.collect(edit self, operands: [Int]) {
   @last_load = @load_with(@groups)
 }
 
-// Returns the branches in which a measurement could have this value, once it has.
-fn Model.collapsed(self, qubit: Int, value: Bool) -> List<List<Amplitude>> {
-  possible = @branches.filter(branch => plain.probability(branch, [(qubit, value)]) > 1e-20)
-  possible.map(branch => plain.collapsed(branch, qubit, value))
+// Returns the states in which a measurement could have this value, once it has.
+fn collapsed(states: [List<Amplitude>], qubit: Int, value: Bool) -> List<List<Amplitude>> {
+  possible = states.filter(state => plain.probability(state, [(qubit, value)]) > 1e-20)
+  possible.map(state => plain.collapsed(state, qubit, value))
+}
+
+fn Model.is_uncertain(self, qubit: Int) -> Bool {
+  [false, true].all(value => not collapsed(@branches, qubit, value).is_empty())
+}
+
+// A textbook's reset measures the qubit, and flips it if it was 1.
+fn after_reset(states: [List<Amplitude>], qubit: Int) -> List<List<Amplitude>> {
+  var flipped = collapsed(states, qubit, true)
+  for edit state in flipped { plain.apply(edit state, :x, [], qubit) }
+  collapsed(states, qubit, false) + flipped
 }
 
 // These two return false if there's no room.
@@ -109,7 +123,7 @@ fn Model.allocate(edit self) -> Bool {
   if @must_collect(@groups + [[@made]]) { @collect([]) }
   if bytes_of(@groups) + 32 > @limit { return false }
   @branches = @branches.map(branch => plain.joined(branch, [plain.unit, plain.nought]))
-  @uncollected = plain.joined(@uncollected, [plain.unit, plain.nought])
+  @uncollected = @uncollected.map(state => plain.joined(state, [plain.unit, plain.nought]))
   @groups.push([@made])
   @made += 1
   true
@@ -129,12 +143,27 @@ fn Model.controlled(edit self, gate: Gate, operands: [Int]) -> Bool {
 
 fn Model.apply(edit self, gate: Gate, operands: [Int]) {
   for edit branch in @branches { plain.apply(edit branch, gate, operands[1..], operands[0]) }
-  plain.apply(edit @uncollected, gate, operands[1..], operands[0])
+  for edit state in @uncollected { plain.apply(edit state, gate, operands[1..], operands[0]) }
 }
 
 fn Model.measure(edit self, qubit: Int, value: Bool) {
-  @branches = @collapsed(qubit, value)
-  @uncollected = plain.collapsed(@uncollected, qubit, value)
+  @branches = collapsed(@branches, qubit, value)
+  @uncollected = collapsed(@uncollected, qubit, value)
+  @set_apart(qubit)
+}
+
+fn Model.reset(edit self, qubit: Int) {
+  for group in @groups {
+    if group.has(qubit) and @is_uncertain(qubit) { @inexact.extend(group) }
+  }
+
+  @branches = after_reset(@branches, qubit)
+  @uncollected = after_reset(@uncollected, qubit)
+  @set_apart(qubit)
+}
+
+// Makes a qubit exact, and gives it a group of its own.
+fn Model.set_apart(edit self, qubit: Int) {
   @inexact.retain(other => other != qubit)
   for edit group in @groups { group.retain(member => member != qubit) }
   @groups = @groups.filter(group => not group.is_empty()) + [[qubit]]
@@ -228,6 +257,14 @@ fn Trial.allocate(edit self, roots: Node) {
   @model.apply(gate, [number])
 }
 
+// Resets any live qubit, even one that has been abandoned.
+fn Trial.reset(edit self) {
+  if @model.uncollected.size >= many_states { return }
+  number = @rng.choice(@model.live()) else return
+  @sim.reset(@handles.qubits[number])
+  @model.reset(number)
+}
+
 // Stores a new object or overwrites an old one. Its links may form cycles, or be stale.
 fn Trial.rewire(edit self, held: [Int]) {
   numbers = List.filled_by(@handles.objects.size, number => number)
@@ -273,6 +310,7 @@ fn Trial.intrude(edit self) {
   expect @sim.apply(:h, qubit) fails :foreign(qubit)
   expect @sim.controlled(:h, operands[1..], operands[0], ()) fails :foreign(qubit)
   expect @sim.measure(qubit) fails :foreign(qubit)
+  expect @sim.reset(qubit) fails :foreign(qubit)
   expect @sim.probability(qubit) fails :foreign(qubit)
   expect @sim.joint_probability(operands.map(operand => (operand, true))) fails :foreign(qubit)
   expect @sim.array_size(qubit) fails :foreign(qubit)
@@ -313,7 +351,8 @@ fn Trial.compare(edit self) {
 
   exact = @model.live().filter(number => @sim.is_exact(@handles.qubits[number]))
   expect exact == @model.live().filter(number => not @model.inexact.has(number))
-  expect not @agreeing([copy @model.uncollected], exact).is_empty()
+  expect not @model.uncollected.is_empty()
+  expect @agreeing(copy @model.uncollected, exact).size == @model.uncollected.size
 }
 
 // Reads a random sum and a random matrix of some of these qubits, and returns the states that have
@@ -343,6 +382,7 @@ fn run_trial(
   limit: Size,
   pads: Bool = false,
   take foreign: Holder<Qubit, Ref> = Holder<Qubit, Ref> {},
+  resets: Bool = false,
 ) -> Report {
   var trial = Trial {
     sim: Simulator<Node>.new(seed, limit),
@@ -356,7 +396,7 @@ fn run_trial(
   for _ in 0..60 {
     if pads and trial.rng.chance(0.1) { trial.pad() }
     trial.intrude()
-    trial.step()
+    if resets and trial.rng.chance(0.12) { trial.reset() } else { trial.step() }
     trial.compare()
   }
 
@@ -379,6 +419,17 @@ test "programs under a tight limit agree with the model, and reach every kind of
 test "a program whose load is near its bound agrees with the model" (seed: Int, limit: u8?) {
   set_time_limit(120s)
   _ = run_trial(seed, if limit is some(words) { 4 * Int(words) } else { 1 << 56 }, pads: true)
+}
+
+test "a program that resets qubits agrees with the model" (seed: Int, limit: u8, pads: Bool) {
+  set_time_limit(120s)
+  _ = run_trial(seed, 4 * Int(limit), pads, resets: true)
+}
+
+test "programs that reset qubits under a tight limit agree with the model" {
+  set_time_limit(120s)
+  reports = List.filled_by(100, seed => run_trial(seed, 128 << (seed % 4), resets: true))
+  expect reports.sum(report => report.measured_qubits) >= 25
 }
 
 type SeedBit = Int where 0 <= it < 64
