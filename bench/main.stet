@@ -75,6 +75,12 @@ fn large_group(count: Int) {
   chance = sim.probability(held[count - 1])
   Console.print("{sim.totals.measured_qubits} measured, {sim.bytes_used()} bytes")
   Console.print("the newest qubit's chance is {chance}")
+
+  // A qubit that leaves joins again as the highest bit, so each call is timed on a full group.
+  timed("measure bit 0", () => { _ = sim.measure(held[0]) })
+  sim.cnot(held[1], held[0], held)
+  timed("reset bit 0", () => sim.reset(held[1]))
+  sim.cnot(held[0], held[1], held)
   timed("drop the group", () => sim.collect(()))
 }
 
@@ -157,5 +163,19 @@ fn small_groups() {
 
   timed("a million cnot gates on a pair", () => {
     for _ in 0..small_jobs { sim.cnot(pair[0], pair[1], pair) }
+  })
+
+  timed("a million merges and measurements", () => {
+    for _ in 0..small_jobs {
+      sim.cnot(pair[0], pair[1], pair)
+      _ = sim.measure(pair[1])
+    }
+  })
+
+  timed("a million merges and resets", () => {
+    for _ in 0..small_jobs {
+      sim.cnot(pair[0], pair[1], pair)
+      sim.reset(pair[1])
+    }
   })
 }

@@ -98,6 +98,27 @@ fn read_a_full_limit() {
   })
 }
 
+// Fills a limit of exactly 256 MB with qubits that are all 1, and resets one of them.
+fn reset_in_a_full_limit(bit: Int) {
+  var sim = Simulator.new(1, 16 << count)
+  var all: List<Qubit> = [sim.allocate(())]
+  sim.apply(:x, all[0])
+  for k in 1..count {
+    all.push(sim.allocate(all))
+    sim.cnot(all[0], all[k], all)
+  }
+
+  qubit = all.remove(bit)
+  in_a_second("reset qubit {bit}", () => {
+    sim.reset(qubit)
+    "{sim.bytes_used()} bytes in use"
+  })
+
+  ones = all.count(other => sim.probability(other) == 1.0)
+  Console.print("its chance is {sim.probability(qubit)}, and {ones} others are still 1")
+  check_peak("reset qubit {bit}", sim.memory_limit + 32_000_000)
+}
+
 // Adds qubits to a group until it has this many. Each is the control of the gate that merges it, so
 // that the smaller group is named first.
 fn grow(edit sim: Simulator, edit group: List<Qubit>, size: Int, others: [Qubit]) {
@@ -115,6 +136,7 @@ fn main() {
   run_many_seeds()
 
   read_a_full_limit()
+  for bit in [0, 8, count - 1] { reset_in_a_full_limit(bit) }
 
   var sim = Simulator.new(1, memory_limit), large = List<Qubit>()
   grow(edit sim, edit large, count, [])

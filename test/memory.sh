@@ -26,6 +26,12 @@ read with seed 1: 256 MB in use
 2 y and the rest x: -1.000000000000
 the ends' matrix: 0.5+0i 0+0i 0+0i 0+0i 0+0i 0+0i 0+0i 0+0i 0+0i 0+0i 0+0i 0+0i 0+0i 0+0i 0+0i 0.5+0i
 read with seed 2: 256 MB in use
+reset qubit 0: 134217760 bytes in use
+its chance is 0, and 23 others are still 1
+reset qubit 8: 134217760 bytes in use
+its chance is 0, and 23 others are still 1
+reset qubit 23: 134217760 bytes in use
+its chance is 0, and 23 others are still 1
 build one group: 256 MB in use
 remove bit 0: 128 MB in use
 build a second group in the half that it freed: 256 MB in use
