@@ -307,6 +307,12 @@ pub fn Register.measure(edit self, qubit: Qubit, edit rng: Rng) -> Bool {
 // Leaves a qubit as a new one is. If it shares an array, it's first measured out of that. Nobody is
 // told the outcome, so the rest of the group fares just as if the qubit had been collected.
 pub fn Register.reset(edit self, qubit: Qubit, edit rng: Rng) {
+  claim @is_like_new(qubit) and @has_split_off(old self, qubit)
+  claim @amplitudes <= old @amplitudes
+  claim every other: Qubit { @has(other) == (old self).has(other) }
+  claim @joins_nothing(old self) and @keeps_arrays_apart_from(old self, [qubit])
+  claim @others_stay_inexact(old self, qubit)
+
   // It measures no other qubit.
   claim before Register.measure_out(register, id, bit, is_hidden, _) {
     is_hidden and register.groups.get(id) is some(group) and group.members.get(bit) == qubit
@@ -540,6 +546,32 @@ pub spec fn Register.has_inexact(self, qubits: [Qubit]) -> Bool {
 pub spec fn Register.stays_inexact(self, before: Register) -> Bool {
   every qubit: Qubit {
     if before.is_inexact(qubit) and @has(qubit) { @is_inexact(qubit) }
+  }
+}
+
+// The same, for every qubit but one.
+pub spec fn Register.others_stay_inexact(self, before: Register, qubit: Qubit) -> Bool {
+  every other: Qubit {
+    if other != qubit and before.is_inexact(other) { @is_inexact(other) }
+  }
+}
+
+// Whether this qubit is 0, exact and alone in its array.
+pub spec fn Register.is_like_new(self, qubit: Qubit) -> Bool {
+  @homes.get(qubit) is some(id)
+    and @groups.get(id) is some(group)
+    and group.state.is_lone_zero()
+    and group.is_exact
+    and every other: Qubit { @shares_array(qubit, other) == (other == qubit) }
+}
+
+// Whether the others that were in this qubit's array are still together, in one of half the size.
+pub spec fn Register.has_split_off(self, before: Register, qubit: Qubit) -> Bool {
+  every other: Qubit {
+    if other != qubit and before.shares_array(qubit, other) {
+      @homes.get(other) == before.homes.get(qubit)
+        and 2 * @size_of(@homes[other]) == before.size_of(before.homes[qubit])
+    }
   }
 }
 

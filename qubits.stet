@@ -141,17 +141,17 @@ pub type Simulator<Object: Traced + Owned = ()> {
     @register.joins_nothing(old @register)
   }
 
-  // Only measuring a qubit can hide that a hidden outcome may have affected it.
-  claim every pub method except [measure, object] { @register.stays_inexact(old @register) }
+  // Only measuring or resetting a qubit can hide that a hidden outcome may have affected it.
+  claim every pub method except [measure, reset, object] { @register.stays_inexact(old @register) }
 
-  // A call that neither collects, merges nor measures makes nothing inexact either.
-  claim every pub method except [allocate, controlled, cnot, collect, measure, object] {
+  // A call that doesn't collect, merge, measure or reset makes nothing inexact either.
+  claim every pub method except [allocate, controlled, cnot, collect, measure, reset, object] {
     every qubit: Qubit {
       @register.is_inexact(qubit) == (old @register).is_inexact(qubit)
     }
   }
 
-  // The collector never uses up one of the program's draws.
+  // Neither the collector nor a reset ever uses up one of the program's draws.
   claim every pub method except [measure, object] { identical(@visible_draws, old @visible_draws) }
 
 // A qubit is only measured if the program measures or resets it, or by a sweep that removes it.
@@ -358,6 +358,16 @@ pub fn Simulator.measure(edit self, qubit: Qubit) -> Bool fails Error {
 //
 // Careful: it leaves a shared array by a hidden measurement, which can make the others inexact.
 pub fn Simulator.reset(edit self, qubit: Qubit) fails Error {
+  claim succeeds == (old self).has(qubit)
+  claim (fails :foreign(qubit)) == (qubit.seed != @seed())
+  claim (fails :collected(qubit)) == (qubit.seed == @seed() and not (old self).has(qubit))
+  claim if fails { identical(self, old self) }
+  claim if succeeds { @register.is_like_new(qubit) }
+  claim if succeeds { @register.has_split_off(old @register, qubit) }
+  claim @has_lost_nothing(old self) and @register.keeps_arrays_apart_from(old @register, [qubit])
+  claim @register.others_stay_inexact(old @register, qubit)
+  claim @bytes_used() <= (old self).bytes_used()
+
   @check_live(qubit)
   @register.reset(qubit, edit @hidden_draws)
 }

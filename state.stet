@@ -38,6 +38,7 @@ type Place { lane: Bool, row: Size, page: Size }
 // Returns the state of one qubit that's certain to be 0 or 1.
 pub fn State.new(value: Bool, page_bits: PageBits) -> State {
   claim result.size == 2
+  claim result.is_lone_zero() == not value
 
   row = if value { [0.0, 0.0, 1.0, 0.0] } else { [1.0, 0.0, 0.0, 0.0] }
   State { size: 2, page_bits, pages: [[row]] }
@@ -427,6 +428,9 @@ pub spec fn State.stored_count(self) -> Int {
 
   @pages.sum(page => 2 * page.size)
 }
+
+// Whether this is one qubit, whose amplitudes are exactly 1 for 0, and 0 for 1.
+pub spec fn State.is_lone_zero(self) -> Bool { @size == 2 and @pages[0][0] == [1.0, 0.0, 0.0, 0.0] }
 
 spec fn is_power_of_two(n: Int) -> Bool {
   any bits in 0..=56 { n == 1 << bits }
