@@ -53,6 +53,11 @@ demo/main.stet is a longer example, which teleports a qubit 100 times in 4 KB. R
 
 A call fails with `:collected(qubit)`, `:foreign(qubit)`, `:repeated(qubit)`, `:angle_not_finite`, `:weight_not_finite`, `:too_many_qubits` or `:over_memory_limit(bytes)`.
 
+## Using a qubit again
+`reset` leaves a live qubit as good as a new one, whatever its state was, and every copy of its handle still works. If it shared an array, that array is halved at once, and the others in it stay together. It takes no roots, works when the limit is full, and costs about as much as `measure`. It isn't a collection, so `totals` doesn't change, and what you've abandoned stays.
+
+**Resetting an entangled qubit is a hidden measurement,** which affects the rest of its group just as collecting it would. To keep them exact, `measure` it first.
+
 ## Observables
 A `Term` is a real weight, and a list of different qubits, each with `:x`, `:y` or `:z`. One with no qubits is just its weight, and no terms give 0. This is 2 + 0.5 XX − 3 YY:
 
@@ -90,11 +95,11 @@ A `Qubit` or a `Ref` is *foreign* to a simulator if it was made by one with a di
 **Simulators with the same seed aren't told apart.** That lets a copy use the handles that were made before it. But any other handle from a simulator with the same seed is taken to mean one of this simulator's own, so give each run a different seed.
 
 ## What a hidden measurement changes
-One run follows one hidden outcome. So after half of a Bell pair is collected, `probability` of the other half is 0 or 1, and it's the average over seeds that stays ½. `measure` has the same statistics as it would with no collector. To estimate a probability, repeat the whole run with different seeds, as `estimate` does. Copies of one simulator won't do, since they all draw the same outcomes.
+One run follows one hidden outcome. So after half of a Bell pair is collected or reset, `probability` of the other half is 0 or 1, and it's the average over seeds that stays ½. `measure` has the same statistics as it would with no collector. To estimate a probability, repeat the whole run with different seeds, as `estimate` does. Copies of one simulator won't do, since they all draw the same outcomes.
 
-`is_exact` says which kind of number you have. If every qubit that you ask about is exact, a chance, an expectation value or a matrix is what a simulator with no collector gives after the same visible outcomes, within rounding. Otherwise it may be just one hidden outcome's.
-- A new qubit is exact, and so is one that you've just measured. The rest of its group stays as it was.
-- When the collector measures a qubit, the rest of its group becomes inexact, unless the other outcome's chance was below 10⁻²⁰. So an ancilla that you've uncomputed costs nothing.
+`is_exact` says which kind of number you have. If every qubit that you ask about is exact, a chance, an expectation value or a matrix is what a simulator with no collector gives after the same visible outcomes, within rounding, and however any resets came out. Otherwise it may be just one hidden outcome's.
+- A new qubit is exact, and so is one that you've just measured or reset. After `measure`, the rest of its group stays as it was.
+- When the collector or a reset measures a qubit, the rest of its group becomes inexact, unless the other outcome's chance was below 10⁻²⁰. So an ancilla that you've uncomputed costs nothing.
 - A merged group is exact just if all its parts were. Nothing else changes it, and a copy of a simulator keeps it.
 
 ## Averaging over seeds
@@ -139,26 +144,28 @@ An estimate fails with an `EstimateError`. It's `:too_few_seeds` if there are fe
 
 ## What's proved, and what's tested
 These are proved, for calls that return:
-- No call removes a qubit that's one of its operands, or that its roots lead to through any chain of heap objects, and a qubit is only measured by `measure`, or by the collector as it removes that qubit. No call loses an object unless it collects.
+- No call removes a qubit that's one of its operands, or that its roots lead to through any chain of heap objects, and a qubit is only measured by `measure`, by a `reset` of that qubit, or by the collector as it removes that qubit. No call loses an object unless it collects.
 - A collection removes every other qubit, and frees just the unreachable objects. It doesn't change one amplitude of a group that's wholly reachable, and nor does the call that caused it, apart from a gate's own groups.
 - Each qubit that the collector measures halves the number of amplitudes that its group stores, and it measures nothing in a group that's wholly unreachable.
 - A new qubit has an array of its own. Only `controlled` and `cnot` put qubits in one array, and only those that were in their operands' arrays. Unless it collects, a gate or a measurement leaves every other array just as it was.
+- After `reset`, the qubit is 0, exact and alone in its array. Any others that were in that array are still together, in one of half the size, and every other array is just as it was. A reset never collects, loses no qubit or object, and succeeds for every live qubit, however full the limit is. For a collected or a foreign one it fails with `:collected` or `:foreign`, and changes nothing.
 - Between calls, `bytes_used` is 16 bytes for each amplitude that's stored, and is no more than the limit that you gave.
 - `allocate`, `controlled` and `cnot` make one full collection just when the limit or the load calls for it, and otherwise none. If one of them succeeds and leaves the load above both bounds, all that's left is reachable. They're only refused for memory if there was no room before that collection and there's none after it. A gate with invalid arguments is refused, and changes nothing.
 - The figure that the load is compared with starts at 0, and only a collection changes it. After `collect` or `allocate` it's just the load that the collection left. After a gate it's no more than the load that the gate left, and that it leaves out the merge is only tested.
 - Each handle has the seed that you gave its simulator. `has` is false for a foreign qubit, `object` gives none for a foreign `Ref`, and a call fails with `:foreign` when its first bad argument is a foreign qubit. Only a simulator's own handles count in what's reachable, so foreign ones keep nothing alive.
 - Only `measure` draws from the program's generator, and it never draws from the collector's.
 - `expectation`, `density_matrix` and `is_exact` can't change a simulator, since they're only lent it to read. They succeed just when their arguments are valid, however full the limit is, and a bad weight or too many qubits is refused before any bad qubit.
-- A new qubit is exact. `measure` makes its qubit exact and changes no other's exactness, and no other call makes an inexact qubit exact. Unless a gate collects, the group that it merges is exact just if all its parts were. A collection doesn't change the exactness of a group that's wholly reachable. The step that makes one hidden measurement leaves an exact group exact just if the chance that it found for the other outcome was below 10⁻²⁰, and what a whole collection makes of those steps is only tested.
+- A new qubit is exact. `measure` makes its qubit exact and changes no other's exactness, and no other call makes an inexact qubit exact, except that `reset` does so for its own. Unless a gate collects, the group that it merges is exact just if all its parts were. A collection doesn't change the exactness of a group that's wholly reachable. The step that makes one hidden measurement leaves an exact group exact just if the chance that it found for the other outcome was below 10⁻²⁰, and what a whole collection or a reset makes of those steps is only tested.
 - `estimate` refuses fewer than two seeds with no run. Otherwise it starts one run for each seed, in order, and has made them all if it succeeds. That's proved for the experiments in this package, and what happens inside a run is only tested.
 
-Those proofs stop in three places. They take as given which handles are inside one value, such as the roots or an object. They count the amplitudes, and don't say what a gate, a merge, a measurement or a reading makes of their values, or that a measurement keeps the right half. And they don't see spare room, the allocator, or what's held while a call runs. So these are only tested:
+Those proofs stop in three places. They take as given which handles are inside one value, such as the roots or an object. Apart from a reset qubit's 0, they only count the amplitudes, and don't say what a gate, a merge, a measurement or a reading makes of their values, or that a measurement keeps the right half. And they don't see spare room, the allocator, or what's held while a call runs. So these are only tested:
 - Tracing finds every handle in each kind of value and container. If you write a `trace` of your own, nothing checks that.
 - Gates, merges and measurements give the right amplitudes, even for tiny and huge angles. They're compared with a plain simulator, and the optimized code is run on 24 qubits.
 - Expectation values, density matrices and the chance of a measurement's other outcome are right. Every product of Pauli operators on a group of 5 qubits, and the matrix of every subset of a group of 6, is compared with a plain simulator. test/memory.sh reads a full limit of 256 MB, in under a second and within 32 MB of it.
-- What's read of exact qubits is what a simulator with no collector gives. Random programs are compared with one after every step.
+- What's read of exact qubits is what a simulator with no collector gives. Random programs, with and without resets, are compared with one after every step.
 - Each run of an estimate is what its seed gives alone, and the first bad run stops it. Its means and errors match the textbook's to 12 digits, even for numbers that are huge, tiny or close together. test/memory.sh runs two million seeds in under 32 MB, and two seeds that each fill 256 MB in the room for one.
 - Survivors keep their probabilities. Their density matrix, averaged exactly over both hidden outcomes, is unchanged to 10⁻¹², and their statistics over 4,000 seeds match a run with no collector.
+- A reset keeps the other qubits' probabilities. Their density matrix, averaged exactly over both outcomes, is unchanged to 10⁻¹², and each outcome has its true chance over 2,000 seeds. test/memory.sh resets a qubit in a full limit of 256 MB, in under a second and within 32 MB of it.
 - Measurements have their true chances, and hidden and visible ones are independent of each other, over 2,000 seeds. They're also independent of the generators that you make from the same seed with `random.new` or `random.stream`. The same seed gives the same results, on one core or several.
 - A merge or a removal reserves just the room that it needs, and what a removal frees can be used again. test/memory.sh refills a limit of 256 MB after each kind of removal, and the process's peak has to stay within 32 MB of it.
 - Garbage doesn't swell the process. test/memory.sh abandons five million qubits under a limit of 64 MiB, and the peak has to stay under 32 MB.
