@@ -143,27 +143,56 @@ The true chance is 0.282736. If the experiment stores objects, name their type, 
 An estimate fails with an `EstimateError`. It's `:too_few_seeds` if there are fewer than two, and then nothing runs. Otherwise it stops at the first bad run, with `:failed(seed, error)` for the experiment's own error, `:not_finite(seed)`, or `:wrong_count(seed)` if the run returned more or fewer numbers than the first. To replay that run, give the experiment `Simulator.new(seed, memory_limit)`. The error's type depends on what the experiment can fail with, so a function that runs two experiments with different failures has to `catch` one of them.
 
 ## What's proved, and what's tested
-These are proved, for calls that return:
-- No call removes a qubit that's one of its operands, or that its roots lead to through any chain of heap objects, and a qubit is only measured by `measure`, by a `reset` of that qubit, or by the collector as it removes that qubit. No call loses an object unless it collects.
-- A collection removes every other qubit, and frees just the unreachable objects. It doesn't change one amplitude of a group that's wholly reachable, and nor does the call that caused it, apart from a gate's own groups.
-- Each qubit that the collector measures halves the number of amplitudes that its group stores, and it measures nothing in a group that's wholly unreachable.
-- A new qubit has an array of its own. Only `controlled` and `cnot` put qubits in one array, and only those that were in their operands' arrays. Unless it collects, a gate or a measurement leaves every other array just as it was.
-- After `reset`, the qubit is 0, exact and alone in its array. Any others that were in that array are still together, in one of half the size, and every other array is just as it was. A reset never collects, loses no qubit or object, and succeeds for every live qubit, however full the limit is. For a collected or a foreign one it fails with `:collected` or `:foreign`, and changes nothing.
-- Between calls, `bytes_used` is 16 bytes for each amplitude that's stored, and is no more than the limit that you gave.
-- `allocate`, `controlled` and `cnot` make one full collection just when the limit or the load calls for it, and otherwise none. If one of them succeeds and leaves the load above both bounds, all that's left is reachable. They're only refused for memory if there was no room before that collection and there's none after it. A gate with invalid arguments is refused, and changes nothing.
-- The figure that the load is compared with starts at 0, and only a collection changes it. After `collect` or `allocate` it's just the load that the collection left. After a gate it's no more than the load that the gate left, and that it leaves out the merge is only tested.
-- Each handle has the seed that you gave its simulator. `has` is false for a foreign qubit, `object` gives none for a foreign `Ref`, and a call fails with `:foreign` when its first bad argument is a foreign qubit. Only a simulator's own handles count in what's reachable, so foreign ones keep nothing alive.
-- Only `measure` draws from the program's generator, and it never draws from the collector's.
-- `expectation`, `density_matrix` and `is_exact` can't change a simulator, since they're only lent it to read. They succeed just when their arguments are valid, however full the limit is, and a bad weight or too many qubits is refused before any bad qubit.
-- A new qubit is exact. `measure` makes its qubit exact and changes no other's exactness, and no other call makes an inexact qubit exact, except that `reset` does so for its own. Unless a gate collects, the group that it merges is exact just if all its parts were. A collection doesn't change the exactness of a group that's wholly reachable. The step that makes one hidden measurement leaves an exact group exact just if the chance that it found for the other outcome was below 10⁻²⁰, and what a whole collection or a reset makes of those steps is only tested.
-- `estimate` refuses fewer than two seeds with no run. Otherwise it starts one run for each seed, in order, and has made them all if it succeeds. That's proved for the experiments in this package, and what happens inside a run is only tested.
+These rules are proved, for calls that return.
 
-Those proofs stop in three places. They take as given which handles are inside one value, such as the roots or an object. Apart from a reset qubit's 0, they only count the amplitudes, and don't say what a gate, a merge, a measurement or a reading makes of their values, or that a measurement keeps the right half. And they don't see spare room, the allocator, or what's held while a call runs. So these are only tested:
+**Collecting**
+- No call removes a qubit that you give it, or that its roots lead to through any chain of stored objects. Only a collection frees an object.
+- A collection removes every other qubit, and frees just the unreachable objects.
+- A qubit is only measured by `measure`, by a `reset` of that qubit, or by the collector as it removes that qubit.
+- Each qubit that the collector measures halves its group's array. It measures nothing in a group that's wholly unreachable.
+- A collection leaves a wholly reachable group just as it was, in its amplitudes and its exactness. So does the call that caused it, apart from a gate's own groups.
+
+**Arrays and memory**
+- A new qubit has an array of its own. Only `controlled` and `cnot` merge arrays, and only those of the qubits that you give them.
+- Unless it collects, a gate or a measurement changes only its own qubits' arrays.
+- Between calls, `bytes_used` is 16 bytes for each stored amplitude, and is within your limit.
+- `allocate`, `controlled` and `cnot` collect once if the limit or the load calls for it, and otherwise not at all. They're only refused for memory if there's no room both before and after that collection.
+- If one of those three succeeds with the load above both of the bounds that it began with, nothing unreachable is left.
+- The simulator's record of the load that the last collection left starts at 0, and only a collection changes it. It's just that load after `collect` or `allocate`. After a gate it's at most the load that the gate left, and only tests show that it leaves out the gate's merge.
+
+**Resetting**
+- After `reset`, the qubit is 0, exact and alone in its array. Any others that shared its array are still together, in one of half the size. Every other array is just as it was.
+- A reset succeeds for every live qubit, however full the limit is. It never collects, and loses no qubit or object.
+- For a collected or a foreign qubit it fails with `:collected` or `:foreign`, and changes nothing.
+
+**Bad arguments, and reading**
+- A gate with a bad angle, or a collected, foreign or repeated qubit, is refused and changes nothing.
+- Each handle has its simulator's seed. A call fails with `:foreign` if its first bad argument is a foreign qubit. `has` is false for one, `object` gives none for a foreign `Ref`, and neither kind keeps anything alive.
+- `expectation`, `density_matrix` and `is_exact` can't change a simulator. They succeed just when their arguments are valid, however full the limit is. A bad weight, or too many qubits, is refused before any bad qubit.
+
+**Exactness**
+- A new qubit is exact. `measure` makes its qubit exact, and changes no other's exactness.
+- An inexact qubit stays so until you measure or reset it.
+- Unless a gate collects, the group that it merges is exact just if all its parts were.
+- One hidden measurement leaves an exact group exact just if the chance that it works out for the other outcome is below 10⁻²⁰. That a whole collection or a reset follows this rule is only tested.
+
+**Seeds**
+- Only `measure` uses up the program's draws, and it never uses up the collector's. That the two are independent is only tested.
+- `estimate` refuses fewer than two seeds, and runs nothing. Otherwise it starts one run for each seed, in order, and has made them all if it succeeds. That each run gets a new simulator with its seed and your limit is only tested.
+
+The proofs stop in four places:
+- They take as given which handles are inside one value, such as the roots or an object.
+- They take as given which gates have a bad angle, and which qubits a term names.
+- They count amplitudes, but say nothing of their values, apart from a reset qubit's 0 and the arrays that are left alone. So no chance, outcome or reading is proved to be right.
+- They don't see spare room, the allocator, or what's held while a call runs.
+
+So these are only tested:
 - Tracing finds every handle in each kind of value and container. If you write a `trace` of your own, nothing checks that.
+- An angle that isn't finite is noticed, and so is a bad qubit in a term.
 - Gates, merges and measurements give the right amplitudes, even for tiny and huge angles. They're compared with a plain simulator, and the optimized code is run on 24 qubits.
 - Expectation values, density matrices and the chance of a measurement's other outcome are right. Every product of Pauli operators on a group of 5 qubits, and the matrix of every subset of a group of 6, is compared with a plain simulator. test/memory.sh reads a full limit of 256 MB, in under a second and within 32 MB of it.
 - What's read of exact qubits is what a simulator with no collector gives. Random programs, with and without resets, are compared with one after every step.
-- Each run of an estimate is what its seed gives alone, and the first bad run stops it. Its means and errors match the textbook's to 12 digits, even for numbers that are huge, tiny or close together. test/memory.sh runs two million seeds in under 32 MB, and two seeds that each fill 256 MB in the room for one.
+- Each run of an estimate is what its seed gives alone, and the first bad run stops it. Its means and errors match the textbook's to 12 digits, even for numbers that are huge, tiny or close together. But a mean has fewer right digits if its numbers cancel, as 10⁹, 0.1 and −10⁹ do. test/memory.sh runs two million seeds in under 32 MB, and two seeds that each fill 256 MB in the room for one.
 - Survivors keep their probabilities. Their density matrix, averaged exactly over both hidden outcomes, is unchanged to 10⁻¹², and their statistics over 4,000 seeds match a run with no collector.
 - A reset keeps the other qubits' probabilities. Their density matrix, averaged exactly over both outcomes, is unchanged to 10⁻¹², and each outcome has its true chance over 2,000 seeds. test/memory.sh resets a qubit in a full limit of 256 MB, in under a second and within 32 MB of it.
 - Measurements have their true chances, and hidden and visible ones are independent of each other, over 2,000 seeds. They're also independent of the generators that you make from the same seed with `random.new` or `random.stream`. The same seed gives the same results, on one core or several.
