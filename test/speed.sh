@@ -1,0 +1,14 @@
+#!/bin/sh
+# Checks the speed of the optimized build. The program fails if a step is too slow, and what it
+# prints shows that the step did its work.
+set -eu
+
+work=$(mktemp -d)
+trap 'rm -r "$work"' EXIT
+stet build bench/speed.stet -o "$work/speed"
+
+# Times on one core are the steadiest, since the other scripts run beside this one.
+STET_CORES=1 "$work/speed" > "$work/steps"
+diff - "$work/steps" <<END
+abandon beside a large group: 66 collections, 990 measured
+END
