@@ -247,6 +247,7 @@ pub fn Simulator.controlled(
   claim @spares_bystanders(old self, holdings_of(roots), controls + [target])
   claim if succeeds {
     @piles_up_no_garbage(old self, holdings_of(roots), controls + [target])
+      and @swells_no_array(old self, holdings_of(roots), controls + [target])
   }
 
   claim if succeeds {
@@ -290,6 +291,7 @@ fn Simulator.merge(edit self, operands: [Qubit], roots: any Traced) fails Error 
     @load() == (old self).load_after_merging(operands) or @has_collected_since(old self)
   }
 
+  claim if succeeds { @swells_no_array(old self, holdings_of(roots), operands) }
   claim if fails { @has_collected_since(old self) and not @can_merge(operands) }
   claim @collects_just_when_due(old self, holdings_of(roots), operands)
   claim succeeds or (fails :over_memory_limit(_) and @is_out_of_room(old self, operands))
@@ -320,6 +322,7 @@ pub fn Simulator.cnot(edit self, control: Qubit, target: Qubit, roots: any Trace
   claim @spares_bystanders(old self, holdings_of(roots), [control, target])
   claim if succeeds {
     @piles_up_no_garbage(old self, holdings_of(roots), [control, target])
+      and @swells_no_array(old self, holdings_of(roots), [control, target])
   }
 
   claim if succeeds { @register.shares_array(control, target) }
@@ -789,6 +792,28 @@ spec fn Simulator.piles_up_no_garbage(
       }
     }
   }
+}
+
+// Whether a gate that joined arrays into a large one left nothing that the program can't reach. It
+// goes by the array that was really made, whatever the other arrays and the last collection were.
+spec fn Simulator.swells_no_array(
+  self,
+  before: Simulator<Object>,
+  roots: Holdings,
+  operands: [Qubit],
+) -> Bool {
+  if before.are_apart(operands) and before.is_large_array(@register.array_size(operands[0])) {
+    @has_just_reachable(before, roots, operands)
+  }
+}
+
+// Whether a gate on these operands has groups to merge.
+spec fn Simulator.are_apart(self, operands: [Qubit]) -> Bool {
+  any operand in operands { not @register.shares_array(operands[0], operand) }
+}
+
+spec fn Simulator.is_large_array(self, amplitudes: Int) -> Bool {
+  16 * amplitudes > 1_048_576 and 16 * amplitudes > 256 * (@qubit_count() + @object_count())
 }
 
 spec fn Simulator.has_collected_since(self, before: Simulator<Object>) -> Bool {
