@@ -19,8 +19,10 @@ None.
 13. After a reset, the qubit is 0 and alone in its array, whatever it was before.
 14. Averaged over seeds, a reset changes no other qubit's probabilities, within rounding error.
 15. A reset never collects, never loses a qubit or an object, and is never refused for memory.
+16. Whatever else I hold, a merge whose array would take more than 1 MiB, and more than 256 bytes for each qubit and stored object, leaves nothing that I've abandoned. That never causes a refusal.
 
 ## Other rules that a user would notice
+- A merge's own bound goes by the array that it would make before any collection, and by the counts of qubits and objects then.
 - A call collects once at most. A collection that ends in a refusal sets the load's next bound, as any other does.
 - If several of a call's qubits are bad, the first decides the error, and the controls come before the target. A bad angle, a bad weight in any term, or too many qubits for a matrix comes before them all. Terms are checked in order.
 - A call that's refused for memory has still collected. Any other refusal changes nothing.

@@ -74,11 +74,12 @@ energy = sim.expectation([
 Both calls take qubits from any mix of groups. Reading needs no roots and copies no array, so it works when the limit is full. It never merges, collects, measures or uses up a draw.
 
 ## When it collects
-A simulator's *load* is its arrays' bytes, plus 256 for each qubit and each stored object, abandoned or not. `allocate`, `controlled` and `cnot` collect first if the call would otherwise leave either of these:
+A simulator's *load* is its arrays' bytes, plus 256 for each qubit and each stored object, abandoned or not. `allocate`, `controlled` and `cnot` collect first if the call would otherwise leave any of these:
 - The arrays above the limit. If there's still no room, the call fails with `:over_memory_limit`.
 - The load above both 1 MiB and twice the load that the last collection left, even one that you asked for. That goes for a gate that merges nothing too.
+- A newly merged array that takes more than 1 MiB, and more than 256 bytes for each qubit and each stored object, abandoned or not. So a large group doesn't let garbage swell a small one.
 
-The load never causes a refusal, and the limit and `bytes_used` count only the arrays. A call that takes no `roots`, such as `store`, never collects.
+A call collects once at most, and only the limit causes a refusal. The limit and `bytes_used` count only the arrays. A call that takes no `roots`, such as `store`, never collects.
 
 ## Roots
 **However large the limit is, the roots have to lead to every qubit and object that you'll use again,** apart from the qubits of the gate itself. A qubit that you leave out may be collected, and using it then fails with `:collected`. **To keep a qubit unmeasured, hold it,** even if you'll never use it again. A large limit won't spare it.
@@ -156,8 +157,9 @@ These rules are proved, for calls that return.
 - A new qubit has an array of its own. Only `controlled` and `cnot` merge arrays, and only those of the qubits that you give them.
 - Unless it collects, a gate or a measurement changes only its own qubits' arrays.
 - Between calls, `bytes_used` is 16 bytes for each stored amplitude, and is within your limit.
-- `allocate`, `controlled` and `cnot` collect once if the limit or the load calls for it, and otherwise not at all. They're only refused for memory if there's no room both before and after that collection.
+- `allocate`, `controlled` and `cnot` collect once if the limit, the load or a large merge calls for it, and otherwise not at all. They're only refused for memory if there's no room both before and after that collection.
 - If one of those three succeeds with the load above both of the bounds that it began with, nothing unreachable is left.
+- Nor is anything unreachable left by a gate that merges groups into an array of more than 1 MiB, and of more than 256 bytes for each qubit and object that it began with, whatever else you hold.
 - The simulator's record of the load that the last collection left starts at 0, and only a collection changes it. It's just that load after `collect` or `allocate`. After a gate it's at most the load that the gate left, and only tests show that it leaves out the gate's merge.
 
 **Resetting**
@@ -216,6 +218,6 @@ A gate on a small group takes 40 to 100 ns, and collecting a million qubits from
 
 A term takes as long as one or two gates on each large group that it touches, however many qubits it names, and 0.1 to 0.4 µs on a small one. A matrix of 2 qubits takes about three gates, and each further qubit from the same group doubles that, so 10 qubits of a group of 24 take 3 to 6 s. A matrix of 10 qubits takes 16 MB.
 
-Set the limit to what the machine can spare. Abandoned qubits slow every gate on their group until they're collected, but the load bounds them, so 1,000 entangled temporaries take 0.4 ms with a limit of 1 KiB, and 8 ms with 1 GiB. The bound stays high until the next collection, so call `collect` when you've finished with a large state. Each collection traces all of the roots and visits every group, which takes about 10 ms for 100,000 qubits. A program that holds all that it makes pays for that each time its load doubles, which is about half of the 1.5 s that it takes to build a million pairs.
+Set the limit to what the machine can spare. Abandoned qubits slow every gate on their group until they're collected, but the bounds on the load and on a merge keep them few, so 1,000 entangled temporaries take 0.4 ms with a limit of 1 KiB, and 8 ms with 1 GiB. The load's bound stays high until the next collection, so call `collect` when you've finished with a large state. Each collection traces all of the roots and visits every group, which takes about 10 ms for 100,000 qubits. A program that holds all that it makes pays for that each time its load doubles, which is about half of the 1.5 s that it takes to build a million pairs.
 
 The limit counts only amplitudes. Each group also takes a few hundred bytes of bookkeeping, which the load allows for, so five million abandoned check qubits peak at 3 MB. But an object counts as 256 bytes whatever its size, so call `collect` now and then if you abandon large ones, or store many with no call that takes roots. The allocator also rounds up some arrays that are smaller than a page, so that 256 MB of 9-qubit groups take 340 MB in all. It keeps what a collection frees for the next arrays, so don't expect the process to shrink. Scattered survivors can stop it from reusing that: filling 256 MB with groups of one size after another, and keeping one group in 100, reached about 600 MB.

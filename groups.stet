@@ -142,12 +142,14 @@ fn Register.groups_of(self, qubits: [Qubit]) -> List<GroupId> {
   Set.of(qubits.map(qubit => @homes[qubit])).keys().sorted_by(id => -@groups[id].state.size)
 }
 
-// Returns what `amplitudes` would be if these qubits were all in one group, or none if that's too
-// large to count.
-pub fn Register.amplitudes_if_merged(self, qubits: [Qubit]) -> Int? {
-  claim if result is some(total) { total == @total_if_merged(@groups_of(qubits)) }
-  claim if result is some(total) {
-    total == @total_after_merging(qubits)
+// The amplitudes that a merge would leave in the array that it makes, and in all of the arrays.
+pub data MergeSizes { merged: Int, total: Int }
+
+// Returns the sizes if these qubits were all in one group, or none if they're too large to count.
+pub fn Register.sizes_if_merged(self, qubits: [Qubit]) -> MergeSizes? {
+  claim if result is some(sizes) { sizes.total == @total_if_merged(@groups_of(qubits)) }
+  claim if result is some(sizes) {
+    sizes.merged == @size_after_merging(qubits) and sizes.total == @total_after_merging(qubits)
   } else {
     @total_after_merging(qubits) > 1 << 56
   }
@@ -165,12 +167,13 @@ pub fn Register.amplitudes_if_merged(self, qubits: [Qubit]) -> Int? {
     merged = try merged.checked_mul(size)
   }
 
-  others.checked_add(merged)
+  MergeSizes { merged, total: try others.checked_add(merged) }
 }
 
 // Puts the qubits in one group. The largest array grows in place, and the others are joined to it.
 pub fn Register.merge(edit self, qubits: [Qubit]) {
-  claim if (old self).amplitudes_if_merged(qubits) is some(total) { @amplitudes == total }
+  claim if (old self).sizes_if_merged(qubits) is some(sizes) { @amplitudes == sizes.total }
+  claim @array_size(qubits[0]) == (old self).size_after_merging(qubits)
   claim @amplitudes >= old @amplitudes and @qubit_count() == (old self).qubit_count()
   claim every qubit: Qubit { @has(qubit) == (old self).has(qubit) }
 
@@ -189,6 +192,7 @@ pub fn Register.merge(edit self, qubits: [Qubit]) {
 
   spec before = self
   ids = @groups_of(qubits)
+  proof totals_agree(self, ids, qubits)
   home = ids[0]
   for k in 1..ids.size {
     invariant @groups.has(home) and @groups[home].state.size == before.product_of_sizes(ids[..k])
@@ -657,10 +661,14 @@ spec fn Register.total_if_merged(self, ids: [GroupId]) -> Int {
   @amplitudes - @sum_of_sizes(ids) + @product_of_sizes(ids)
 }
 
-// What the arrays' sizes would add up to if these qubits were in one group. That group would have
-// 2^n amplitudes for the n members of their groups, and the rest would stay as they are.
+// If these qubits were in one group, it would have 2^n amplitudes for the n members of theirs.
+pub spec fn Register.size_after_merging(self, qubits: [Qubit]) -> Int {
+  1 << members_involved(@groups, qubits)
+}
+
+// What the arrays' sizes would then add up to. The rest would stay as they are.
 pub spec fn Register.total_after_merging(self, qubits: [Qubit]) -> Int {
-  (1 << members_involved(@groups, qubits)) + amplitudes_uninvolved(@groups, qubits)
+  @size_after_merging(qubits) + amplitudes_uninvolved(@groups, qubits)
 }
 
 spec fn members_involved(groups: Map<GroupId, Group>, qubits: [Qubit]) -> Int {

@@ -44,7 +44,7 @@ pub const max_matrix_qubits = 10
 // A simulator's load is its arrays' bytes, plus this for each qubit and each stored object.
 const load_per_item = 256
 
-// A load up to this is too small to be worth collecting, unless the limit calls for it.
+// A load or an array up to this is too small to be worth collecting, unless the limit calls for it.
 const small_load = 1 << 20
 
 // Why a call was refused.
@@ -234,7 +234,8 @@ pub fn Simulator.apply(edit self, gate: Gate, target: Qubit) fails Error {
 
 // Applies a gate to the target wherever all of the controls are 1, after merging their groups. Like
 // `allocate`, it collects first if it would pass the limit or both of the load's bounds, even if it
-// merges nothing. The controls and the target count as roots.
+// merges nothing. It also does if it would merge them into a large array. The controls and the
+// target count as roots.
 pub fn Simulator.controlled(
   edit self,
   gate: Gate,
@@ -284,7 +285,7 @@ pub fn Simulator.controlled(
 
 // Collects first if that's due, and refuses the merge if it still wouldn't fit.
 fn Simulator.merge(edit self, operands: [Qubit], roots: any Traced) fails Error {
-  proved require every operand in operands { @has(operand) }
+  proved require @are_apart(operands), every operand in operands { @has(operand) }
   claim @keeps_reachable(old self, holdings_of(roots), operands)
   claim if (old self).can_merge(operands) { succeeds }
   claim if succeeds {
@@ -304,7 +305,7 @@ fn Simulator.merge(edit self, operands: [Qubit], roots: any Traced) fails Error 
   claim @register.stays_inexact(old @register)
   claim if succeeds { @is_as_exact_as_its_parts(old self, operands) }
 
-  if @should_collect(@register.amplitudes_if_merged(operands), @qubit_count()) {
+  if @should_collect_to_merge(operands) {
     _ = @collect_keeping(holdings_of(roots), operands)
     proof groups.removals_never_enlarge_a_merge(old @register, @register, operands)
     if not @can_merge(operands) { fail :over_memory_limit(@memory_limit) }
@@ -546,18 +547,25 @@ fn Simulator.load_with(self, amplitudes: Int, qubit_count: Int) -> Int {
   amplitudes * bytes_per_amplitude + (qubit_count + @object_count()) * load_per_item
 }
 
-// Whether a call that would leave this many amplitudes and qubits has to collect first. None means
-// too many to count. Waiting for the load to double keeps the cost of tracing in step with the
-// program's own work, even if it abandons nothing.
-fn Simulator.should_collect(self, amplitudes: Int?, qubit_count: Int) -> Bool {
-  total = amplitudes else return true
-  not @fits(total) or @load_with(total, qubit_count) > max(small_load, 2 * @last_load)
+// Whether a call that would leave this many amplitudes and qubits has to collect first. Waiting
+// for the load to double keeps the cost of tracing in step with the program's own work, even if it
+// abandons nothing.
+fn Simulator.should_collect(self, amplitudes: Int, qubit_count: Int) -> Bool {
+  not @fits(amplitudes) or @load_with(amplitudes, qubit_count) > max(small_load, 2 * @last_load)
+}
+
+// A large group raises the load's bound for all the others, so a merge also has a bound of its own.
+// Past that, making the array costs about as much as visiting every qubit and object does.
+fn Simulator.should_collect_to_merge(self, operands: [Qubit]) -> Bool {
+  sizes = @register.sizes_if_merged(operands) else return true
+  @should_collect(sizes.total, @qubit_count())
+    or sizes.merged * bytes_per_amplitude > max(small_load, @load_with(0, @qubit_count()))
 }
 
 fn Simulator.can_merge(self, operands: [Qubit]) -> Bool {
   claim result == @has_room_for(operands)
 
-  @register.amplitudes_if_merged(operands) is some(amplitudes) and @fits(amplitudes)
+  @register.sizes_if_merged(operands) is some(sizes) and @fits(sizes.total)
 }
 
 fn Simulator.check_live(self, qubit: Qubit) fails Error {
@@ -816,6 +824,10 @@ spec fn Simulator.is_large_array(self, amplitudes: Int) -> Bool {
   16 * amplitudes > 1_048_576 and 16 * amplitudes > 256 * (@qubit_count() + @object_count())
 }
 
+spec fn Simulator.is_large_merge(self, operands: [Qubit]) -> Bool {
+  @are_apart(operands) and @is_large_array(@register.size_after_merging(operands))
+}
+
 spec fn Simulator.has_collected_since(self, before: Simulator<Object>) -> Bool {
   @totals.collections > before.totals.collections
 }
@@ -843,7 +855,7 @@ spec fn Simulator.load_after_merging(self, operands: [Qubit]) -> Int {
 }
 
 // Whether a gate made one full collection if it would otherwise have passed the limit or both of
-// the load's bounds, and otherwise none.
+// the load's bounds, or merged groups into a large array, and otherwise none.
 spec fn Simulator.collects_just_when_due(
   self,
   before: Simulator<Object>,
@@ -851,7 +863,8 @@ spec fn Simulator.collects_just_when_due(
   operands: [Qubit],
 ) -> Bool {
   if before.has_room_for(operands)
-      and not before.is_past_both_bounds(before.load_after_merging(operands)) {
+      and not before.is_past_both_bounds(before.load_after_merging(operands))
+      and not before.is_large_merge(operands) {
     @has_lost_nothing(before)
   } else {
     @has_collected_once_since(before)

@@ -16,6 +16,7 @@ proof fn totals_agree(register: Register, ids: [GroupId], qubits: [Qubit]) {
   }
 
   claim register.total_if_merged(ids) == register.total_after_merging(qubits)
+  claim register.product_of_sizes(ids) == register.size_after_merging(qubits)
   claim register.sum_of_sizes(ids) <= register.amplitudes
 
   sums_agree(register.groups, ids, qubits)

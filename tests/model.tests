@@ -59,6 +59,16 @@ fn Model.merged(self, operands: [Int]) -> List<List<Int>> {
   @groups.filter(group => not touched.has(group)) + [touched.flatten()]
 }
 
+// Whether a gate has to collect first for the size of the array that it would make. It takes 17
+// qubits to pass this bound, so here it shows that smaller merges don't.
+fn Model.is_large_merge(self, operands: [Int]) -> Bool {
+  groups = @merged(operands)
+  bytes = bytes_of(groups.last_items(1))
+  groups.size < @groups.size
+    and bytes > 1_048_576
+    and bytes > 256 * (@live().size + @object_count())
+}
+
 fn Model.collect(edit self, operands: [Int]) {
   var reached = copy @roots
   for _ in 0..@objects.size {
@@ -130,7 +140,7 @@ fn Model.allocate(edit self) -> Bool {
 }
 
 fn Model.controlled(edit self, gate: Gate, operands: [Int]) -> Bool {
-  if @must_collect(@merged(operands)) { @collect(operands) }
+  if @must_collect(@merged(operands)) or @is_large_merge(operands) { @collect(operands) }
   if bytes_of(@merged(operands)) > @limit { return false }
   @groups = @merged(operands)
   for group in @groups {
