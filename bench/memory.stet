@@ -1,9 +1,9 @@
-// Measures the most memory that the process really holds, first as it abandons millions of qubits
-// and runs millions of seeds, and then as it fills a memory limit of 256 MB again and again. It
-// only runs on Linux.
+// Measures the most memory that the process really holds, first as it abandons millions of qubits,
+// runs millions of seeds and traces millions of handles, and then as it fills a memory limit of
+// 256 MB again and again. It only runs on Linux.
 
 import io
-import qubits { Pauli, Qubit, Simulator, Term, both, estimate }
+import qubits { Pauli, Qubit, Ref, Simulator, Term, both, estimate }
 
 const count = 24
 
@@ -60,6 +60,34 @@ fn run_many_seeds() {
 
   step = "run two million seeds"
   Console.print("{step}: the mean is {found[3].mean.to_fixed(6)}")
+  check_peak(step, 32_000_000)
+}
+
+type Circuit = leaf(List<Qubit>, Ref?) | then(Frozen<Circuit>, Frozen<Circuit>)
+
+// Collects with a root that names the same handles 2 to the power of `doublings` times.
+fn trace_a_doubled_circuit(memory: Size, qubit_count: Size, has_ref: Bool, doublings: Int) {
+  var sim = Simulator.new(1, memory)
+  named = List.filled_by(qubit_count, _ => sim.allocate(()))
+  var circuit = Frozen.of(Circuit.leaf(named, if has_ref { sim.store(()) } else { none }))
+  for _ in 0..doublings { circuit = Frozen.of(Circuit.then(circuit, circuit)) }
+  sim.collect(circuit)
+  step = "trace a circuit that's doubled {doublings} times"
+  Console.print("{step}: kept {sim.qubit_count()} and {sim.object_count()}")
+  check_peak(step, 32_000_000)
+}
+
+// Each of 3,000 objects leads to all of them, by one list that they share.
+fn trace_objects_that_share_their_links() {
+  var sim = Simulator<Frozen<List<Ref>>>.new(1, 1024)
+  links = Frozen.of(List.filled_by(3000, _ => sim.store(Frozen.of(List<Ref>()))))
+  for ref in links {
+    if edit sim.object(ref) is some(object) { object = links }
+  }
+
+  sim.collect(links[0])
+  step = "trace objects that share their links"
+  Console.print("{step}: kept {sim.object_count()}")
   check_peak(step, 32_000_000)
 }
 
@@ -131,9 +159,12 @@ fn grow(edit sim: Simulator, edit group: List<Qubit>, size: Int, others: [Qubit]
 }
 
 fn main() {
-  // These two have to come first, since the peak never goes down.
+  // These have to come first, since the peak never goes down.
   abandon_checks()
   run_many_seeds()
+  trace_a_doubled_circuit(memory: 1024, qubit_count: 1, has_ref: false, doublings: 28)
+  trace_a_doubled_circuit(memory: 4096, qubit_count: 100, has_ref: true, doublings: 21)
+  trace_objects_that_share_their_links()
 
   read_a_full_limit()
   for bit in [0, 8, count - 1] { reset_in_a_full_limit(bit) }

@@ -18,6 +18,9 @@ for cores in 1 4; do
   diff - "$work/steps" <<END
 abandon five million checks: at most 3640 qubits, 0 measured
 run two million seeds: the mean is 1000000.500000
+trace a circuit that's doubled 28 times: kept 1 and 0
+trace a circuit that's doubled 21 times: kept 100 and 1
+trace objects that share their links: kept 3000
 0 y and the rest x: 1.000000000000
 2 y and the rest x: -1.000000000000
 the ends' matrix: 0.5+0i 0+0i 0+0i 0+0i 0+0i 0+0i 0+0i 0+0i 0+0i 0+0i 0+0i 0+0i 0+0i 0+0i 0+0i 0.5+0i
