@@ -52,6 +52,10 @@ pub fn Objects.mark(self, roots: Holdings) -> Marks {
   var held = Set.of(roots.qubits), unreached = Set.of(@stored.keys()), waiting = copy roots.refs
   while waiting.pop() is some(ref) {
     decreases (unreached.size, waiting.size)
+
+    // However many links there are, the search takes no more room than the objects do.
+    invariant waiting.size + unreached.size <= @stored.size
+
     invariant is_noted(roots, held, unreached, waiting)
     invariant every seen, object in @stored {
       unreached.has(seen) or is_noted(holdings_of(object), held, unreached, waiting)

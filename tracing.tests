@@ -63,6 +63,19 @@ test "every item of a container is traced, however many there are" {
   expect holds_items(deque, count) and holds_items(heap, count)
 }
 
+type Few = Int where 0 <= it < 4
+
+// With so few seeds and numbers, most lists name some handle twice.
+test "each handle is kept once, however often and in whatever order it's named" (
+  named: List<(Few, Few)>,
+) {
+  qubits = named.map(((seed, number)) => Qubit { seed, number })
+  refs = named.map(((seed, number)) => Ref { seed, number })
+  found = holdings_of((qubits, refs))
+  expect found.qubits.size == Set.of(qubits).size and qubits.all(held => found.qubits.has(held))
+  expect found.refs.size == Set.of(refs).size and refs.all(held => found.refs.has(held))
+}
+
 type Bundle = nothing | triple(Item, Item, Item)
 
 data Borrowed { bundle: read Bundle }
