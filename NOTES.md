@@ -31,6 +31,7 @@ None.
 - Any finite angle is accepted, however large.
 - A controlled gate always merges its qubits' groups, even if a control is certain to be 0.
 - While a merge runs, it also holds the smaller arrays that it's joining. A merge or a removal may hold one extra page for each core.
+- Tracing takes memory for each different handle that it meets, and none for meeting one again.
 - A handle to something that has been collected is ignored in the roots, and never refers to anything again.
 - The collector and `measure` draw from separate streams of the seed. Neither is `random.new(seed)`, or `random.stream(seed, i)` for any i from 0 up to 2⁶¹, so a program can use the same seed for its own choices.
 - A reset takes one draw from the collector's stream, or none if the qubit is already alone. It never uses up one of `measure`'s.

@@ -88,7 +88,7 @@ A call collects once at most, and only the limit causes a refusal. The limit and
 - A record with private fields needs one line, `Name is Traced { may read }`, with `pub` in front if other modules pass it. tests/own_types.tests shows that, and how to trace another library's container.
 - A function with qubits of its own takes `roots: any Traced` from its caller, and passes on `both(roots, mine)`, which copies nothing. The demo's `teleport` does.
 - For objects that are shared or form cycles, make a `Simulator<Node>`, `store` each Node, and link them by `Ref`. Unreachable objects are freed along with their qubits. Keep very long chains there too, since a plain recursive value is traced by recursion, and panics if it's millions deep.
-- Share parts by `Ref`, and not by `Frozen`, which is traced once for each path to it. A circuit that's doubled 28 times in that way takes 4 s to trace.
+- Share parts by `Ref`, and not by `Frozen`, which is traced once for each path to it. A circuit that's doubled 28 times in that way takes 2 s to trace, though meeting a handle again takes no more memory.
 
 ## Another simulator's handles
 A `Qubit` or a `Ref` is *foreign* to a simulator if it was made by one with a different seed. A call on a foreign qubit fails with `:foreign` and changes nothing, `has` is false for it, and `object` gives none for a foreign `Ref`. In the roots or in a stored object, a foreign handle is ignored. Handles from different seeds are never equal.
@@ -200,6 +200,7 @@ So these are only tested:
 - Measurements have their true chances, and hidden and visible ones are independent of each other, over 2,000 seeds. They're also independent of the generators that you make from the same seed with `random.new` or `random.stream`. The same seed gives the same results, on one core or several.
 - A merge or a removal reserves just the room that it needs, and what a removal frees can be used again. test/memory.sh refills a limit of 256 MB after each kind of removal, and the process's peak has to stay within 32 MB of it.
 - Garbage doesn't swell the process. test/memory.sh abandons five million qubits under a limit of 64 MiB, and the peak has to stay under 32 MB.
+- Naming a handle again takes no memory. test/memory.sh traces a circuit that's doubled 28 times, and 3,000 objects that each link to all of them, in under 32 MB.
 - The reports' counts are right. Random programs are compared with a model that keeps every qubit, under tight limits, with the load near its bound, and with foreign handles in every root and object.
 
 Index and overflow checks that aren't proved are made at run time, so it's not proved that no call panics.

@@ -49,28 +49,28 @@ pub fn Objects.mark(self, roots: Holdings) -> Marks {
 
   proof roots_are_reached(self, roots)
 
-  var held = Set.of(roots.qubits), unreached = Set.of(@stored.keys()), waiting = copy roots.refs
+  var held = copy roots.qubits, unreached = Set.of(@stored.keys()), waiting = List<Ref>()
+  reach(roots.refs, edit unreached, edit waiting)
   while waiting.pop() is some(ref) {
-    decreases (unreached.size, waiting.size)
+    decreases unreached.size + waiting.size
 
     // However many links there are, the search takes no more room than the objects do.
     invariant waiting.size + unreached.size <= @stored.size
 
-    invariant is_noted(roots, held, unreached, waiting)
+    invariant is_noted(roots, held, unreached)
     invariant every seen, object in @stored {
-      unreached.has(seen) or is_noted(holdings_of(object), held, unreached, waiting)
+      unreached.has(seen) or waiting.has(seen) or is_noted(holdings_of(object), held, unreached)
     }
 
     invariant every qubit in held { @reaches_qubit(roots, qubit) }
-    invariant every next in waiting { @reaches_ref(roots, next) }
+    invariant every next in waiting { @stored.has(next) and @reaches_ref(roots, next) }
     invariant every seen, _ in @stored { unreached.has(seen) or @reaches_ref(roots, seen) }
     invariant every unseen in unreached { @stored.has(unseen) }
 
-    if not unreached.swap_remove(ref) { continue }
     proof holdings_are_reached(self, roots, ref)
     found = holdings_of(@stored[ref])
-    held.extend(found.qubits)
-    waiting.extend(found.refs)
+    held.add_all(found.qubits)
+    reach(found.refs, edit unreached, edit waiting)
   }
 
   marks = Marks { held, unreached }
@@ -81,6 +81,21 @@ pub fn Objects.mark(self, roots: Holdings) -> Marks {
   }
 
   marks
+}
+
+// Moves these references from `unreached` to `waiting`, apart from any that have been met before or
+// that lead nowhere.
+fn reach(refs: Set<Ref>, edit unreached: Set<Ref>, edit waiting: List<Ref>) {
+  claim waiting.size + unreached.size == old waiting.size + old unreached.size
+  claim every ref: Ref {
+    unreached.has(ref) == ((old unreached).has(ref) and not refs.has(ref))
+      and waiting.has(ref)
+        == ((old waiting).has(ref) or ((old unreached).has(ref) and refs.has(ref)))
+  }
+
+  for ref in refs {
+    if unreached.swap_remove(ref) { waiting.push(ref) }
+  }
 }
 
 pub fn Objects.free(edit self, unreached: Set<Ref>) {
@@ -132,9 +147,9 @@ pub spec fn Objects.holdings_at(self, roots: Holdings, path: [Ref]) -> Holdings 
 }
 
 // Whether a collection with these marks keeps all that was found.
-pub spec fn Marks.covers(self, found: Holdings) -> Bool { is_noted(found, @held, @unreached, []) }
+pub spec fn Marks.covers(self, found: Holdings) -> Bool { is_noted(found, @held, @unreached) }
 
-spec fn is_noted(found: Holdings, held: Set<Qubit>, unreached: Set<Ref>, waiting: [Ref]) -> Bool {
+spec fn is_noted(found: Holdings, held: Set<Qubit>, unreached: Set<Ref>) -> Bool {
   (every qubit in found.qubits { held.has(qubit) })
-    and every ref in found.refs { not unreached.has(ref) or waiting.has(ref) }
+    and every ref in found.refs { not unreached.has(ref) }
 }

@@ -4,8 +4,8 @@
 import type_parts { Array, Read, Slice }
 import ./handles { Qubit, Ref }
 
-// The handles that have been found in a value. One may be listed more than once.
-pub type Holdings { internal qubits: List<Qubit> = [], internal refs: List<Ref> = [] }
+// The handles that have been found in a value. Meeting one again takes no more room.
+pub type Holdings { internal qubits: Set<Qubit> = Set(), internal refs: Set<Ref> = Set() }
 
 // A type that can be searched for handles. Tuples, variants and `data` records meet it if their
 // parts do. A record with private fields has to say `pub Name is Traced { may read }`.
@@ -18,11 +18,11 @@ pub fn holdings_of(value: any Traced) -> Holdings {
 }
 
 pub Qubit is Traced {
-  fn trace(self, edit found: Holdings) { found.qubits.push(self) }
+  fn trace(self, edit found: Holdings) { found.qubits.add(self) }
 }
 
 pub Ref is Traced {
-  fn trace(self, edit found: Holdings) { found.refs.push(self) }
+  fn trace(self, edit found: Holdings) { found.refs.add(self) }
 }
 
 every record of Traced is Traced {

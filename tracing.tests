@@ -18,7 +18,8 @@ test "values without handles hold nothing" {
 test "records, variants and optionals are traced to any depth" {
   tree = Tree.branch("top", [:empty, :leaf(qubit(2)), :branch("inner", [:leaf(qubit(3))])])
   lab = Lab { name: "north", runs: 9, spare: qubit(1), tree, partner: Ref { seed: 1, number: 7 } }
-  expect numbers_in(lab) == [1, 2, 3] and holdings_of(lab).refs == [Ref { seed: 1, number: 7 }]
+  expect numbers_in(lab) == [1, 2, 3]
+    and holdings_of(lab).refs.keys() == [Ref { seed: 1, number: 7 }]
   expect numbers_in(Lab { ..lab, spare: none }) == [2, 3]
   expect numbers_in(Borrower { lab, extra: [qubit(4)] }) == [1, 2, 3, 4]
 }

@@ -77,15 +77,19 @@ fn trace_a_doubled_circuit(memory: Size, qubit_count: Size, has_ref: Bool, doubl
   check_peak(step, 32_000_000)
 }
 
-// Each of 3,000 objects leads to all of them, by one list that they share.
+type Links = Frozen<[Ref; 3000]>
+
+// Each of 3,000 objects leads to all of them, by one array that they share.
 fn trace_objects_that_share_their_links() {
-  var sim = Simulator<Frozen<List<Ref>>>.new(1, 1024)
-  links = Frozen.of(List.filled_by(3000, _ => sim.store(Frozen.of(List<Ref>()))))
-  for ref in links {
+  var sim = Simulator<Links?>.new(1, 1024)
+  var refs = [sim.store(none); 3000]
+  for edit ref in refs[1..] { ref = sim.store(none) }
+  links = Frozen.of(refs)
+  for ref in refs {
     if edit sim.object(ref) is some(object) { object = links }
   }
 
-  sim.collect(links[0])
+  sim.collect(refs[0])
   step = "trace objects that share their links"
   Console.print("{step}: kept {sim.object_count()}")
   check_peak(step, 32_000_000)
