@@ -1,7 +1,7 @@
 // Times programs that mustn't be slow, and fails if one is. Times go to standard error, and
 // standard output has only results.
 
-import qubits { Simulator }
+import qubits { Qubit, Simulator, Traced }
 
 data TooSlow { step: Text, time: Duration, most: Duration }
 
@@ -39,4 +39,60 @@ fn abandon_beside_a_large_group() {
   check_time(step, time, 1s)
 }
 
-fn main() { abandon_beside_a_large_group() }
+data Step<Handle> { handle: Handle, angle: F64 }
+
+// Returns the time that it takes just to read a circuit, which no tracing could beat.
+fn time_to_read<Handle: Equal>(circuit: [Step<Handle>]) -> Duration {
+  time_of(() => {
+    // Using the count keeps the compiler from dropping the loop.
+    if circuit.count(step => step.handle == circuit[0].handle) == 0 {
+      panic("the first one counts")
+    }
+  })
+}
+
+fn run_steps(edit sim: Simulator, steps: [Step<Qubit>], roots: any Traced) -> Duration {
+  time_of(() => {
+    for step in steps {
+      sim.controlled(:ry(step.angle), [step.handle], sim.allocate(roots), roots)
+    }
+  })
+}
+
+// Runs a circuit of 300,000 steps twice, with its 8 qubits as the roots and with the whole of it.
+fn run_a_circuit_that_is_a_root() {
+  var bare = Simulator.new(1, 1 << 30)
+  held = List.filled_by(8, _ => bare.allocate(()))
+  for qubit in held { bare.apply(:h, qubit) }
+  bare.controlled(:z, held[1..], held[0], held)
+  var rooted = copy bare
+  circuit = List.filled_by(300_000, k => Step { handle: held[k % 8], angle: 0.1 })
+
+  // The two take turns, and each one's best part counts, so that a busy machine can't fail this.
+  var bare_time = 1h, rooted_time = 1h, read_time = 1h
+  for part in 0..300 {
+    steps = circuit[1000 * part..1000 * (part + 1)]
+    bare_time = min(bare_time, run_steps(edit bare, steps, held))
+    rooted_time = min(rooted_time, run_steps(edit rooted, steps, circuit))
+    read_time = min(read_time, time_to_read(circuit))
+  }
+
+  step = "run a circuit that's a root"
+  for sim in [bare, rooted] {
+    (collections, measured) = (sim.totals.collections, sim.totals.measured_qubits)
+    Console.print(
+      "{step}: {collections} collections, {measured} measured, {sim.bytes_used()} bytes"
+    )
+  }
+
+  same = held.count(qubit => bare.probability(qubit).bits() == rooted.probability(qubit).bits())
+  Console.print("{same} chances are the same")
+
+  // A part has 143 collections. The second bound is for a machine that's slow just to read a list.
+  check_time(step, rooted_time, max(bare_time * 4, bare_time + read_time * (2 * 143)))
+}
+
+fn main() {
+  abandon_beside_a_large_group()
+  run_a_circuit_that_is_a_root()
+}
