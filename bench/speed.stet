@@ -1,7 +1,9 @@
 // Times programs that mustn't be slow, and fails if one is. Times go to standard error, and
 // standard output has only results.
 
-import qubits { Qubit, Simulator, Traced }
+import hint
+import qubits { Qubit, Ref, Simulator, Traced, both }
+import random
 
 data TooSlow { step: Text, time: Duration, most: Duration }
 
@@ -43,11 +45,11 @@ data Step<Handle> { handle: Handle, angle: F64 }
 
 // Returns the time that it takes just to read a circuit, which no tracing could beat.
 fn time_to_read<Handle: Equal>(circuit: [Step<Handle>]) -> Duration {
+  hint.no_inline()  // Otherwise a loop that calls this would only read it once.
   time_of(() => {
     // Using the count keeps the compiler from dropping the loop.
-    if circuit.count(step => step.handle == circuit[0].handle) == 0 {
-      panic("the first one counts")
-    }
+    repeats = circuit[1..].count(step => step.handle == circuit[0].handle)
+    if repeats == 0 { panic("a circuit names each handle many times") }
   })
 }
 
@@ -92,7 +94,52 @@ fn run_a_circuit_that_is_a_root() {
   check_time(step, rooted_time, max(bare_time * 4, bare_time + read_time * (2 * 143)))
 }
 
+// Tracing a circuit has to take about as long as reading it, whichever handles it names.
+fn check_tracing<Handle: Traced + Equal + Copy + Owned>(
+  step: Str,
+  edit sim: Simulator,
+  handles: [Handle],
+) {
+  var rng = random.new(1), bare_time = 1h, rooted_time = 1h, read_time = 1h
+  circuit =
+    List.filled_by(300_000, _ => Step { handle: handles[rng.below(handles.size)], angle: 0.1 })
+  for _ in 0..100 {
+    bare_time = min(bare_time, time_of(() => sim.collect(handles)))
+    rooted_time = min(rooted_time, time_of(() => sim.collect(circuit)))
+    read_time = min(read_time, time_to_read(circuit))
+  }
+
+  check_time(step, rooted_time, bare_time + read_time * 5)
+}
+
+// The gaps are of handles that were made between those that are kept. Each is tried as the size of
+// every gap, and as the bound for random ones.
+fn trace_circuits_of_every_kind() {
+  var rng = random.new(1), kept = 0
+  for (count, gap) in [(1, 0), (8, 0), (8, 63), (8, 1023), (8, 999), (100, 255), (1000, 0)] {
+    for is_even in [true, false] {
+      var sim = Simulator.new(1, 1 << 30), held = List<Qubit>(), refs = List<Ref>()
+      for _ in 0..count {
+        held.push(sim.allocate(both(held, refs)))
+        refs.push(sim.store(()))
+        for _ in 0..if is_even { gap } else { rng.below(gap + 1) } {
+          _ = sim.allocate(both(held, refs))
+          _ = sim.store(())
+        }
+      }
+
+      var twin = copy sim
+      check_tracing("trace {count} qubits with gaps of {gap}", edit sim, held)
+      check_tracing("trace {count} objects with gaps of {gap}", edit twin, refs)
+      kept += sim.qubit_count() + twin.object_count()
+    }
+  }
+
+  Console.print("trace circuits of every kind: {kept} kept")
+}
+
 fn main() {
   abandon_beside_a_large_group()
+  trace_circuits_of_every_kind()
   run_a_circuit_that_is_a_root()
 }

@@ -11,6 +11,7 @@ stet build bench/speed.stet -o "$work/speed"
 STET_CORES=1 "$work/speed" > "$work/steps"
 diff - "$work/steps" <<END
 abandon beside a large group: 66 collections, 990 measured
+trace circuits of every kind: 4532 kept
 run a circuit that's a root: 42857 collections, 299999 measured, 8192 bytes
 run a circuit that's a root: 42857 collections, 299999 measured, 8192 bytes
 8 chances are the same
