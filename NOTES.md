@@ -4,7 +4,7 @@
 None.
 
 ## Rules that must always hold
-1. The collector never measures or removes a qubit that my program can still reach.
+1. The collector never measures or removes a qubit that my program can still reach, however often, and in whatever order, my roots name it.
 2. Averaged over the hidden outcomes, my surviving qubits keep their probabilities, within rounding error.
 3. A collection removes every unreachable qubit, and each removal exactly halves its group's array.
 4. A group that's wholly unreachable is dropped without any measurement.
@@ -31,7 +31,8 @@ None.
 - Any finite angle is accepted, however large.
 - A controlled gate always merges its qubits' groups, even if a control is certain to be 0.
 - While a merge runs, it also holds the smaller arrays that it's joining. A merge or a removal may hold one extra page for each core.
-- Tracing takes memory for each different handle that it meets, and none for meeting one again.
+- Tracing takes memory for each different handle that it meets, and none for meeting one again, apart from two tables of repeats that stop growing at 1 MiB each.
+- The roots' size never decides when a collection runs.
 - A handle to something that has been collected is ignored in the roots, and never refers to anything again.
 - The collector and `measure` draw from separate streams of the seed. Neither is `random.new(seed)`, or `random.stream(seed, i)` for any i from 0 up to 2⁶¹, so a program can use the same seed for its own choices.
 - A reset takes one draw from the collector's stream, or none if the qubit is already alone. It never uses up one of `measure`'s.

@@ -88,6 +88,7 @@ A call collects once at most, and only the limit causes a refusal. The limit and
 - A record with private fields needs one line, `Name is Traced { may read }`, with `pub` in front if other modules pass it. tests/own_types.tests shows that, and how to trace another library's container.
 - A function with qubits of its own takes `roots: any Traced` from its caller, and passes on `both(roots, mine)`, which copies nothing. The demo's `teleport` does.
 - For objects that are shared or form cycles, make a `Simulator<Node>`, `store` each Node, and link them by `Ref`. Unreachable objects are freed along with their qubits. Keep very long chains there too, since a plain recursive value is traced by recursion, and panics if it's millions deep.
+- **Every collection reads all of the roots,** and every object that they lead to, and their size doesn't make collections rarer. A handle that has been met before takes about 0.4 ns in a list, and a new one 10 ns or more. So a circuit of 300,000 gates in the roots adds 0.1 ms to each collection, and a run with 42,857 collections takes 8 s instead of 3. Ten times the gates make ten times the collections too, and so a hundred times that cost. To avoid it, pass just the qubits that the circuit names, and keep the circuit out of the roots. Storing it doesn't help.
 - Share parts by `Ref`, and not by `Frozen`, which is traced once for each path to it. A circuit that's doubled 28 times in that way takes 2 s to trace, though meeting a handle again takes no more memory.
 
 ## Another simulator's handles
@@ -148,6 +149,7 @@ These rules are proved, for calls that return.
 
 **Collecting**
 - No call removes a qubit that you give it, or that its roots lead to through any chain of stored objects. Only a collection frees an object.
+- Tracing only passes over a handle as a repeat if it has already recorded that very handle, whatever the order.
 - A collection removes every other qubit, and frees just the unreachable objects.
 - A qubit is only measured by `measure`, by a `reset` of that qubit, or by the collector as it removes that qubit.
 - Each qubit that the collector measures halves its group's array. It measures nothing in a group that's wholly unreachable.
@@ -201,6 +203,7 @@ So these are only tested:
 - A merge or a removal reserves just the room that it needs, and what a removal frees can be used again. test/memory.sh refills a limit of 256 MB after each kind of removal, and the process's peak has to stay within 32 MB of it.
 - Garbage doesn't swell the process. test/memory.sh abandons five million qubits under a limit of 64 MiB, and the peak has to stay under 32 MB.
 - Naming a handle again takes no memory. test/memory.sh traces a circuit that's doubled 28 times, and 3,000 objects that each link to all of them, in under 32 MB.
+- Large roots are quick to trace. test/speed.sh times circuits on 1 to 1,000 qubits or objects against just reading them, and a run with a circuit of 300,000 gates as its roots against one without.
 - The reports' counts are right. Random programs are compared with a model that keeps every qubit, under tight limits, with the load near its bound, and with foreign handles in every root and object.
 
 Index and overflow checks that aren't proved are made at run time, so it's not proved that no call panics.

@@ -658,8 +658,8 @@ fn run_alone<Object: Traced + Owned, Failure>(
 spec fn Simulator.seed(self) -> Int { @register.seed }
 
 spec fn Simulator.are_all_foreign(self, found: Holdings) -> Bool {
-  (every qubit in found.qubits { qubit.seed != @seed() })
-    and every ref in found.refs { ref.seed != @seed() }
+  (every qubit in found.qubits.handles { qubit.seed != @seed() })
+    and every ref in found.refs.handles { ref.seed != @seed() }
 }
 
 // Whether this is a foreign operand, and nothing is wrong with those before it.

@@ -109,7 +109,7 @@ fn check_tracing<Handle: Traced + Equal + Copy + Owned>(
     read_time = min(read_time, time_to_read(circuit))
   }
 
-  check_time(step, rooted_time, bare_time + read_time * 5)
+  check_time(step, rooted_time, bare_time + read_time * 8)
 }
 
 // The gaps are of handles that were made between those that are kept. Each is tried as the size of

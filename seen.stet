@@ -1,0 +1,50 @@
+// A set of handles that's quick to add the same ones to again and again, as a circuit does.
+
+import hint
+
+// The table's sizes are the powers of two between these. The largest takes 1 MiB.
+const fewest_slots = 64
+const most_slots = 1 << 16
+
+// Filling this many slots takes less time than one lookup in the set does.
+const slots_per_miss = 16
+
+// `recent` is a table of handles that have been met more than once, each at the low bits of its
+// number. It saves hashing them again. It doubles whenever misses have cost more than that would,
+// so handles that share a slot soon stop doing so, and a set with no repeats has no table.
+pub type Seen<Handle: Key + Copy + Plain> {
+  pub readonly handles: Set<Handle> = Set(),
+  recent: List<Handle> = [],
+  misses_left: Size = fewest_slots / slots_per_miss,
+}
+  // So a handle is only passed over if it's already in the set.
+  claim every handle in @recent { @handles.has(handle) }
+
+pub fn Seen.new() -> Seen<Handle> { Seen {} }
+
+pub inline fn Seen.add(edit self, handle: Handle, number: Size) {
+  claim every other: Handle {
+    @handles.has(other) == (other == handle or (old @handles).has(other))
+  }
+
+  slot = number & (@recent.size - 1)
+  if slot < @recent.size and @recent[slot] == handle { return }
+  hint.cold_path()
+  @add_to_set(handle, slot)
+}
+
+fn Seen.add_to_set(edit self, handle: Handle, slot: Size) {
+  claim every other: Handle {
+    @handles.has(other) == (other == handle or (old @handles).has(other))
+  }
+
+  hint.no_inline()
+  if @handles.put(handle) { return }
+  if slot < @recent.size { @recent[slot] = handle }
+  if @misses_left > 0 {
+    @misses_left -= 1
+  } else if @recent.size < most_slots {
+    @recent = List.filled(max(2 * @recent.size, fewest_slots), handle)
+    @misses_left = @recent.size / slots_per_miss
+  }
+}
