@@ -2,7 +2,8 @@
 // standard output has only results.
 
 import hint
-import qubits { Qubit, Ref, Simulator, Traced, both }
+import math { pi }
+import qubits { Gate, Pauli, Qubit, Ref, Simulator, Term, Traced, both }
 import random
 
 data TooSlow { step: Text, time: Duration, most: Duration }
@@ -138,7 +139,41 @@ fn trace_circuits_of_every_kind() {
   Console.print("trace circuits of every kind: {kept} kept")
 }
 
+// Returns a simulator whose qubits have each had this gate, and then a cnot onto the next. The
+// handles are the same for any gate.
+fn chain(count: Size, gate: Gate) -> (Simulator, List<Qubit>) {
+  var sim = Simulator.new(1, 1 << 30)
+  held = List.filled_by(count, _ => sim.allocate(()))
+  for qubit in held { sim.apply(gate, qubit) }
+  for k in 1..count { sim.cnot(held[k - 1], held[k], held) }
+  (sim, held)
+}
+
+// Some work mustn't take much longer on the second simulator, whose amplitudes are tiny.
+fn compare<E>(step: Str, ordinary: Simulator, tiny: Simulator, work: fn(edit Simulator) fails E)
+    fails E | TooSlow {
+  var ordinary_time = 1h, tiny_time = 1h
+  for _ in 0..50 {
+    var first = copy ordinary, second = copy tiny
+    ordinary_time = min(ordinary_time, time_of(() => work(edit first)))
+    tiny_time = min(tiny_time, time_of(() => work(edit second)))
+  }
+
+  check_time(step, tiny_time, ordinary_time * 3 / 2)
+}
+
+// Each :rx(pi) leaves 6e-17 where :x leaves 0, and the chain multiplies those together.
+fn read_a_term_after_half_turns() {
+  (ordinary, held) = chain(20, :x)
+  (tiny, _) = chain(20, :rx(pi))
+  term = Term { weight: 1.0, factors: held.map(qubit => (qubit, Pauli.z)) }
+  step = "read a term after half turns"
+  Console.print("{step}: {tiny.expectation([term])}")
+  compare(step, ordinary, tiny, (edit sim) => { _ = sim.expectation([term]) })
+}
+
 fn main() {
+  read_a_term_after_half_turns()
   abandon_beside_a_large_group()
   trace_circuits_of_every_kind()
   run_a_circuit_that_is_a_root()

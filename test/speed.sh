@@ -10,6 +10,7 @@ stet build bench/speed.stet -o "$work/speed"
 # Times on one core are the steadiest, since the other scripts run beside this one.
 STET_CORES=1 "$work/speed" > "$work/steps"
 diff - "$work/steps" <<END
+read a term after half turns: 1
 abandon beside a large group: 66 collections, 990 measured
 trace circuits of every kind: 4532 kept
 run a circuit that's a root: 42857 collections, 299999 measured, 8192 bytes
