@@ -1,6 +1,7 @@
 import math { tau }
 import random
 import sim
+import ./complex { Complex }
 import ./gates { Gate, Pauli }
 import ./plain { Amplitude, are_close, is_close, is_set }
 
@@ -192,6 +193,88 @@ test "an outcome that's all but impossible still leaves a state of length 1" {
   var state = state_of([plain.unit, plain.nought, rare * 0.6, rare * 0.8], default_page_bits)
   expect state.remove(1, 0.0) == Outcome { value: true, other_chance: 1.0 }
   expect state.holds([Amplitude { re: 0.0, im: 0.6 }, Amplitude { re: 0.0, im: 0.8 }])
+}
+
+// Returns 0, or a number of any size up to 1. Many are just above or below 1e-152.
+fn any_size(edit rng: random.Rng) -> F64 {
+  exponent = [0, rng.below(330), rng.between(150, 154), rng.between(74, 78), 999][rng.below(5)]
+  (2.0 * rng.float() - 1.0) * F64(0.1).pow(F64(exponent))
+}
+
+// A part is taken as 0 just if its size is below 1e-152.
+fn as_stored(amplitude: Amplitude) -> Amplitude {
+  Amplitude {
+    re: if amplitude.re.abs() < 1e-152 { 0.0 } else { amplitude.re },
+    im: if amplitude.im.abs() < 1e-152 { 0.0 } else { amplitude.im },
+  }
+}
+
+fn of_any_sizes(qubits: Int, edit rng: random.Rng) -> List<Amplitude> {
+  List.filled_by(1 << qubits, _ => as_stored(Amplitude {
+    re: any_size(edit rng),
+    im: any_size(edit rng),
+  }))
+}
+
+fn times(entry: Complex, amplitude: Amplitude) -> Amplitude {
+  Amplitude { re: entry.re, im: entry.im } * amplitude
+}
+
+// These compare exactly, since any tolerance would hide the parts that they're about.
+test "a gate of any angle takes just the parts below 1e-152 as 0" (seed: Int) {
+  var rng = random.new(seed)
+  before = of_any_sizes(4, edit rng)
+  angle = any_size(edit rng)
+  (target, controls) = (rng.below(4), rng.below(16))
+  mask = controls & ~(1 << target)
+  for gate in plain.sample_gates + [Gate.phase(angle), :rx(angle), :ry(angle), :rz(angle)] {
+    var state = state_of(before, 2 + rng.below(3))
+    state.apply(gate.matrix(), target, mask)
+    for index, found in state.stored() {
+      [from_zero, from_one] = gate.matrix()[(index >> target) & 1]
+      turned = times(from_zero, before[index & ~(1 << target)])
+        + times(from_one, before[index | (1 << target)])
+      expect found == if (index & mask) == mask { as_stored(turned) } else { before[index] }
+    }
+  }
+}
+
+test "a join takes just the parts below 1e-152 as 0" (seed: Int) {
+  var rng = random.new(seed)
+  low = of_any_sizes(rng.between(1, 4), edit rng)
+  high = of_any_sizes(rng.between(1, 3), edit rng)
+  page_bits = 2 + rng.below(3)
+  var state = state_of(low, page_bits)
+  state.join(state_of(high, page_bits))
+  expect state.stored() == plain.joined(low, high).map(amplitude => as_stored(amplitude))
+}
+
+test "a removal loses no part, however unlikely its outcome was" (seed: Int) {
+  var rng = random.new(seed)
+  bit = rng.below(4)
+  size = each(0.1, 1e-76, 1e-151)
+  var before = of_any_sizes(4, edit rng)
+  for index, edit amplitude in before {
+    amplitude = as_stored(amplitude * if is_set(index, bit) { size } else { 0.1 })
+  }
+
+  before[15].re = size
+  var state = state_of(before, 2 + rng.below(3))
+  expect state.remove(bit, 0.0).value
+  collapsed = plain.collapsed(before, bit, true)
+  kept = List.filled_by(16, index => index).filter(index => is_set(index, bit))
+  for k, found in state.stored() {
+    expected = collapsed[kept[k]]
+    expect (found.re - expected.re).abs() <= 1e-12 * expected.re.abs()
+    expect (found.im - expected.im).abs() <= 1e-12 * expected.im.abs()
+  }
+}
+
+test "a part of exactly 1e-152 is kept, and the next smaller isn't" {
+  below = F64.from_bits(F64(1e-152).bits() - 1)
+  var state = State(false, default_page_bits)
+  state.apply([[complex.one, complex.zero], [Complex { re: 1e-152, im: below }, complex.one]], 0, 0)
+  expect state.stored()[1] == Amplitude { re: 1e-152, im: 0.0 }
 }
 
 test "full-sized pages agree with the plain simulator" {

@@ -172,7 +172,35 @@ fn read_a_term_after_half_turns() {
   compare(step, ordinary, tiny, (edit sim) => { _ = sim.expectation([term]) })
 }
 
+// With these angles, many of the amplitudes, their squares, or their products with a tiny angle's
+// sine would be subnormal.
+fn use_amplitudes_of_every_size() {
+  (ordinary, held) = chain(16, :rx(1.0))
+  for angle in [1e-9, 1e-17, 2e-20, 2e-39] {
+    (tiny, _) = chain(16, :rx(angle))
+    for qubit in [held[0], held[5], held[15]] {
+      for gate in [Gate.h, :t, :rx(1e-160), :rz(1e-175), :phase(1e-300)] {
+        compare("{gate} after {angle}", ordinary, tiny, (edit sim) => sim.apply(gate, qubit))
+      }
+
+      term = Term { weight: 1.0, factors: [(qubit, :x)] }
+      compare("read after {angle}", ordinary, tiny, (edit sim) => {
+        _ = sim.probability(qubit)
+        _ = sim.expectation([term])
+        _ = sim.density_matrix([qubit, held[1]])
+      })
+
+      compare("remove and merge after {angle}", ordinary, tiny, (edit sim) => {
+        sim.reset(qubit)
+        sim.apply(:ry(1e-150), qubit)
+        sim.cnot(qubit, held[1], held)
+      })
+    }
+  }
+}
+
 fn main() {
+  use_amplitudes_of_every_size()
   read_a_term_after_half_turns()
   abandon_beside_a_large_group()
   trace_circuits_of_every_kind()

@@ -1,6 +1,7 @@
 // Tests amplitudes that have become tiny. test/speed.sh times them.
 
 import qubits { Complex, Simulator }
+import ../plain { is_set }
 
 test "a qubit that has decayed for long enough is exactly 0" {
   set_time_limit(120s)
@@ -19,6 +20,35 @@ test "a qubit that has decayed for long enough is exactly 0" {
 }
 
 fn has_12_digits(found: F64, expected: F64) -> Bool { (found / expected - 1.0).abs() < 1e-12 }
+
+type Exponent = Int where 0 <= it <= 150
+
+// An entry is a product of one amplitude from each side of each qubit.
+test "a matrix of separate qubits keeps each entry, unless it's too small for a normal float" (
+  exponents: [Exponent; 4],
+) {
+  var sim = Simulator.new(1, 1 << 30)
+  held = List.filled_by(4, _ => sim.allocate(()))
+  for k, qubit in held { sim.apply(:ry(2e-1 * F64(0.1).powi(exponents[k])), qubit) }
+  for row, entries in sim.density_matrix(held) {
+    for column, entry in entries {
+      var expected = 1.0
+      for k, exponent in exponents {
+        half = 1e-1 * F64(0.1).powi(exponent)
+        for index in [row, column] {
+          expected *= if is_set(index, 3 - k) { half.sin() } else { half.cos() }
+        }
+      }
+
+      expect entry.im == 0.0
+      expect if expected < F64.smallest_normal() {
+        entry.re == 0.0
+      } else {
+        has_12_digits(entry.re, expected)
+      }
+    }
+  }
+}
 
 test "a tiny chance keeps its digits" {
   var sim = Simulator.new(1, 1 << 30)
