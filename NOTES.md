@@ -20,6 +20,7 @@ None.
 14. Averaged over seeds, a reset changes no other qubit's probabilities, within rounding error.
 15. A reset never collects, never loses a qubit or an object, and is never refused for memory.
 16. Whatever else I hold, a merge whose array would take more than 1 MiB, and more than 256 bytes for each qubit and stored object, leaves nothing that I've abandoned. That never causes a refusal.
+17. Tiny amplitudes slow nothing down, and only parts below 10⁻¹⁵² are taken as 0.
 
 ## Other rules that a user would notice
 - A merge's own bound goes by the array that it would make before any collection, and by the counts of qubits and objects then.
@@ -28,6 +29,7 @@ None.
 - A call that's refused for memory has still collected. Any other refusal changes nothing.
 - A qubit that the program measures or resets moves to an array of its own. Groups split in no other way, even if gates have disentangled them.
 - Resetting a qubit that shares an array is a hidden measurement. So the rest of its group becomes inexact, unless the other outcome's chance was below 10⁻²⁰. The qubit itself is exact, as a new one is.
+- A part is judged by its size right after each gate or merge. One that was taken as 0 stays so, even if an unlikely measurement would have enlarged it later.
 - Any finite angle is accepted, however large.
 - A controlled gate always merges its qubits' groups, even if a control is certain to be 0.
 - While a merge runs, it also holds the smaller arrays that it's joining. A merge or a removal may hold one extra page for each core.

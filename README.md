@@ -73,6 +73,9 @@ energy = sim.expectation([
 
 Both calls take qubits from any mix of groups. Reading needs no roots and copies no array, so it works when the limit is full. It never merges, collects, measures or uses up a draw.
 
+## Tiny amplitudes
+A gate or a merge takes an amplitude's real or imaginary part as 0 if its size is below 10⁻¹⁵², and keeps every other. So a chance of 10⁻¹⁶⁰ has all its digits, but one that comes only from smaller parts reads as 0. A matrix of several groups has 0 for any part below 2.2 × 10⁻³⁰⁸, which is the smallest normal float. That keeps gates, removals and readings as fast after a long decay as before it, since processors are slow to multiply with the numbers below that one.
+
 ## When it collects
 A simulator's *load* is its arrays' bytes, plus 256 for each qubit and each stored object, abandoned or not. `allocate`, `controlled` and `cnot` collect first if the call would otherwise leave any of these:
 - The arrays above the limit. If there's still no room, the call fails with `:over_memory_limit`.
@@ -194,6 +197,7 @@ So these are only tested:
 - Tracing finds every handle in each kind of value and container. If you write a `trace` of your own, nothing checks that.
 - An angle that isn't finite is noticed, and so is a bad qubit in a term.
 - Gates, merges and measurements give the right amplitudes, even for tiny and huge angles. They're compared with a plain simulator, and the optimized code is run on 24 qubits.
+- Just the parts below 10⁻¹⁵² are taken as 0. Gates and merges are compared exactly on parts and angles of every size, and test/speed.sh times each kind of call on tiny amplitudes against ordinary ones.
 - Expectation values, density matrices and the chance of a measurement's other outcome are right. Every product of Pauli operators on a group of 5 qubits, and the matrix of every subset of a group of 6, is compared with a plain simulator. test/memory.sh reads a full limit of 256 MB, in under a second and within 32 MB of it.
 - What's read of exact qubits is what a simulator with no collector gives. Random programs, with and without resets, are compared with one after every step.
 - Each run of an estimate is what its seed gives alone, and the first bad run stops it. Its means and errors match the textbook's to 12 digits, even for numbers that are huge, tiny or close together. But a mean has fewer right digits if its numbers cancel, as 10⁹, 0.1 and −10⁹ do. test/memory.sh runs two million seeds in under 32 MB, and two seeds that each fill 256 MB in the room for one.

@@ -381,14 +381,28 @@ pub fn Register.density_matrix(self, qubits: [Qubit]) -> List<List<Complex>> {
   // One group's matrix is already the answer, and a second of the same size could take 16 MB.
   if parts.size == 1 { return @groups[@homes[qubits[0]]].density_matrix(qubits) }
 
-  size = 1 << qubits.size
-  var matrix = List.filled_by(size, _ => List.filled(size, one))
+  // Subnormal numbers are slow to multiply. So the entries count in units of the smallest normal
+  // float, which is a power of two, and less than one unit is taken as 0.
+  unit = F64.smallest_normal()
+  var matrix: List<List<Complex>> = [[one / unit]], covered = List<Qubit>()
   for home, part in parts {
     own = @groups[home].density_matrix(part)
-    own_indexes = List.filled_by(size, index => index_among(part, qubits, index))
-    for row, edit entries in matrix {
-      for column, edit entry in entries { entry *= own[own_indexes[row]][own_indexes[column]] }
-    }
+    wider = qubits.filter(qubit => covered.has(qubit) or part.has(qubit))
+    indexes = List.filled_by(1 << wider.size, index => {
+      (index_among(covered, wider, index), index_among(part, wider, index))
+    })
+
+    matrix = indexes.map(((row, own_row)) => {
+      indexes.map(
+        ((column, own_column)) => (matrix[row][column] * own[own_row][own_column]).trimmed(1.0)
+      )
+    })
+
+    covered = wider
+  }
+
+  for edit entries in matrix {
+    for edit entry in entries { entry *= unit }
   }
 
   matrix

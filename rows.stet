@@ -9,34 +9,63 @@ import ./complex { Complex }
 // The real and imaginary parts of the even lane's amplitude, and then the odd lane's.
 pub type Row = [F64; 4]
 
-// A complex factor for each lane, laid out so that multiplying a row takes one shuffle.
-pub type Factor { straight: Row, crossed: Row }
+// A gate or a join takes a part that's smaller than this as 0, so that the product of two parts is
+// never subnormal. Multiplying with such numbers can take 30 times as long.
+const smallest_part = 1e-152
+
+// A factor is kept this many times too large, so that its product with a part is never subnormal
+// either. It's a power of two, so it changes no rounding.
+const headroom = F64(2).powi(256)
+
+// A factor that's smaller than this can't change any digit of a part that's kept.
+const smallest_factor = 1e-200
+
+// Takes each number that's smaller than `least` as 0, and multiplies the rest by `scale`.
+inline fn trimmed(row: Row, least: F64, scale: F64) -> Row {
+  var out = [0.0; 4]
+  for k in 0..4 {
+    out[k] = scale * if row[k].abs() < least { 0.0 } else { row[k] }
+  }
+
+  out
+}
+
+// A complex factor for each lane, laid out so that multiplying a row takes one shuffle. Most are
+// real, and the work that those skip makes up for the trimming.
+pub type Factor { straight: Row, crossed: Row, is_real: Bool }
 
 pub inline fn Factor.new(even: Complex, odd: Complex) -> Factor {
   Factor {
-    straight: [even.re, even.re, odd.re, odd.re],
-    crossed: [-even.im, even.im, -odd.im, odd.im],
+    straight: trimmed([even.re, even.re, odd.re, odd.re], smallest_factor, headroom),
+    crossed: trimmed([-even.im, even.im, -odd.im, odd.im], smallest_factor, headroom),
+    is_real: even.im == 0.0 and odd.im == 0.0,
   }
 }
 
 // A 2 by 2 matrix for each lane.
 pub type Mixer = [[Factor; 2]; 2]
 
-inline fn times(factor: Factor, row: Row) -> Row {
+// Returns a product that still has the factor's headroom.
+inline fn raised_product(factor: Factor, row: Row) -> Row {
   var product = [0.0; 4]
-  for k in 0..4 {
-    product[k] = factor.straight[k] * row[k] + factor.crossed[k] * row[k ^ 1]
+  for k in 0..4 { product[k] = factor.straight[k] * row[k] }
+  if not factor.is_real {
+    for k in 0..4 { product[k] += factor.crossed[k] * row[k ^ 1] }
   }
 
   product
 }
 
+inline fn lowered(raised: Row) -> Row { trimmed(raised, smallest_part * headroom, 1.0 / headroom) }
+
+inline fn times(factor: Factor, row: Row) -> Row { lowered(raised_product(factor, row)) }
+
 inline fn combine(factors: [Factor; 2], first: Row, second: Row) -> Row {
-  left = times(factors[0], first)
-  right = times(factors[1], second)
+  left = raised_product(factors[0], first)
+  right = raised_product(factors[1], second)
   var sum = [0.0; 4]
   for k in 0..4 { sum[k] = left[k] + right[k] }
-  sum
+  lowered(sum)
 }
 
 // Returns the next index after `at` that has the same `fixed` bits. Setting those bits first makes
