@@ -1,0 +1,44 @@
+// Tests recursive functions that pass on their roots as README.md says.
+
+import qubits { Qubit, Report, Simulator, Term, Traced, both }
+import ../plain { is_close }
+
+// What a collection at the bottom did, and the size of the last ancilla's array after it.
+data Bottom { report: Report, qubit_count: Int, array_size: Int }
+
+fn nest(
+  edit sim: Simulator,
+  above: Qubit,
+  levels: Int,
+  has_gates: Bool,
+  roots: any Traced,
+) -> Bottom {
+  if levels == 0 {
+    report = sim.collect(roots)
+    return Bottom { report, qubit_count: sim.qubit_count(), array_size: sim.array_size(above) }
+  }
+
+  ancilla = sim.allocate(roots)
+  if has_gates { sim.cnot(above, ancilla, roots) }
+  bottom = nest(edit sim, ancilla, levels - 1, has_gates, both(roots, ancilla))
+  if has_gates { sim.cnot(above, ancilla, roots) }
+  bottom
+}
+
+test "every level's ancilla is held at the bottom, and is garbage once it's uncomputed" {
+  var sim = Simulator.new(1, 1 << 30)
+  a = sim.allocate(())
+  sim.apply(:h, a)
+  expect nest(edit sim, a, 10, true, a)
+    == Bottom { report: Report { collections: 1 }, qubit_count: 11, array_size: 2048 }
+
+  expect sim.collect(a) == Report { collections: 1, measured_qubits: 10 } and sim.is_exact(a)
+  expect is_close(sim.expectation([Term { weight: 1.0, factors: [(a, :x)] }]), 1.0)
+}
+
+test "the ancillas of 1,000 levels are all held at the bottom" {
+  var sim = Simulator.new(1, 1 << 30)
+  a = sim.allocate(())
+  expect nest(edit sim, a, 1000, false, a)
+    == Bottom { report: Report { collections: 1 }, qubit_count: 1001, array_size: 2 }
+}
