@@ -94,6 +94,35 @@ A call collects once at most, and only the limit causes a refusal. The limit and
 - **Every collection reads all of the roots,** and every object that they lead to, and their size doesn't make collections rarer. A handle that has been met before takes about 0.4 ns in a list, and a new one 10 ns or more. So a circuit of 300,000 gates in the roots adds 0.1 ms to each collection, and a run with 42,857 collections takes 8 s instead of 3. Ten times the gates make ten times the collections too, and so a hundred times that cost. To avoid it, pass just the qubits that the circuit names, and keep the circuit out of the roots. Storing it doesn't help.
 - Share parts by `Ref`, and not by `Frozen`, which is traced once for each path to it. A circuit that's doubled 28 times in that way takes 2 s to trace, though meeting a handle again takes no more memory.
 
+## Recursion
+```stet
+import lab/qubits { Qubit, Simulator, Traced, both }
+
+fn nest(edit sim: Simulator, above: Qubit, levels: Int, roots: any Traced) {
+  if levels == 0 {
+    sim.collect(roots)
+    Console.print("{sim.qubit_count()} qubits are held at the bottom")
+    return
+  }
+
+  ancilla = sim.allocate(roots)
+  sim.cnot(above, ancilla, roots)
+  nest(edit sim, ancilla, levels - 1, both(roots, ancilla))
+  sim.cnot(above, ancilla, roots)
+}
+
+fn main() {
+  var sim = Simulator.new(seed: 1, memory_limit: 1 << 30)
+  a = sim.allocate(roots: ())
+  sim.apply(:h, a)
+  nest(edit sim, a, 10, a)
+  Console.print("{sim.collect(a).measured_qubits} reclaimed, and a is exact: {sim.is_exact(a)}")
+}
+```
+
+    11 qubits are held at the bottom
+    10 reclaimed, and a is exact: true
+
 ## Another simulator's handles
 A `Qubit` or a `Ref` is *foreign* to a simulator if it was made by one with a different seed. A call on a foreign qubit fails with `:foreign` and changes nothing, `has` is false for it, and `object` gives none for a foreign `Ref`. In the roots or in a stored object, a foreign handle is ignored. Handles from different seeds are never equal.
 
