@@ -89,33 +89,38 @@ A call collects once at most, and only the limit causes a refusal. The limit and
 
 - Roots can be any value: a qubit, or tuples, `data` records, variants, optionals, lists, maps and sets of them, to any depth. `()` holds nothing. A type that can't be searched doesn't compile.
 - A record with private fields needs one line, `Name is Traced { may read }`, with `pub` in front if other modules pass it. tests/own_types.tests shows that, and how to trace another library's container.
-- A function with qubits of its own takes `roots: any Traced` from its caller, and passes on `both(roots, mine)`, which copies nothing. The demo's `teleport` does.
+- A function with qubits of its own takes `roots: any Traced` from its caller, and passes on `both(roots, mine)`, which copies nothing. The demo's `teleport` does. A recursive function has to do it another way, which is shown below.
 - For objects that are shared or form cycles, make a `Simulator<Node>`, `store` each Node, and link them by `Ref`. Unreachable objects are freed along with their qubits. Keep very long chains there too, since a plain recursive value is traced by recursion, and panics if it's millions deep.
 - **Every collection reads all of the roots,** and every object that they lead to, and their size doesn't make collections rarer. A handle that has been met before takes about 0.4 ns in a list, and a new one 10 ns or more. So a circuit of 300,000 gates in the roots adds 0.1 ms to each collection, and a run with 42,857 collections takes 8 s instead of 3. Ten times the gates make ten times the collections too, and so a hundred times that cost. To avoid it, pass just the qubits that the circuit names, and keep the circuit out of the roots. Storing it doesn't help.
 - Share parts by `Ref`, and not by `Frozen`, which is traced once for each path to it. A circuit that's doubled 28 times in that way takes 2 s to trace, though meeting a handle again takes no more memory.
 
 ## Recursion
+**A function can't call itself with `both(roots, …)`,** even through other functions. Each level's roots would have a larger type than the last's, so the build fails with `endless-instances`, and the error may point into this package. Pass `roots` on unchanged instead, beside one list of the qubits that all the levels hold, and give the simulator `both` of them. That works at any depth, and copies nothing.
+
 ```stet
 import lab/qubits { Qubit, Simulator, Traced, both }
 
-fn nest(edit sim: Simulator, above: Qubit, levels: Int, roots: any Traced) {
+fn nest(edit sim: Simulator, above: Qubit, levels: Int, roots: any Traced, edit mine: List<Qubit>) {
   if levels == 0 {
-    sim.collect(roots)
+    sim.collect(both(roots, mine))
     Console.print("{sim.qubit_count()} qubits are held at the bottom")
     return
   }
 
-  ancilla = sim.allocate(roots)
-  sim.cnot(above, ancilla, roots)
-  nest(edit sim, ancilla, levels - 1, both(roots, ancilla))
-  sim.cnot(above, ancilla, roots)
+  ancilla = sim.allocate(both(roots, mine))
+  mine.push(ancilla)
+  sim.cnot(above, ancilla, both(roots, mine))
+  nest(edit sim, ancilla, levels - 1, roots, edit mine)
+  sim.cnot(above, ancilla, both(roots, mine))
+  _ = mine.pop()
 }
 
 fn main() {
   var sim = Simulator.new(seed: 1, memory_limit: 1 << 30)
   a = sim.allocate(roots: ())
   sim.apply(:h, a)
-  nest(edit sim, a, 10, a)
+  var ancillas = List<Qubit>()
+  nest(edit sim, a, 10, a, edit ancillas)
   Console.print("{sim.collect(a).measured_qubits} reclaimed, and a is exact: {sim.is_exact(a)}")
 }
 ```
@@ -237,6 +242,7 @@ So these are only tested:
 - Garbage doesn't swell the process. test/memory.sh abandons five million qubits under a limit of 64 MiB, and the peak has to stay under 32 MB.
 - Naming a handle again takes no memory. test/memory.sh traces a circuit that's doubled 28 times, and 3,000 objects that each link to all of them, in under 32 MB.
 - Large roots are quick to trace. test/speed.sh times circuits on 1 to 1,000 qubits or objects against just reading them, and a run with a circuit of 300,000 gates as its roots against one without.
+- The programs on this page print what's shown. test/readme.sh builds and runs each.
 - The reports' counts are right. Random programs are compared with a model that keeps every qubit, under tight limits, with the load near its bound, and with foreign handles in every root and object.
 
 Index and overflow checks that aren't proved are made at run time, so it's not proved that no call panics.

@@ -31,6 +31,9 @@ pub data Both<First: Traced, Second: Traced> { first: read First, second: read S
 
 // Adds to the roots, as a function does that was given its caller's and has qubits of its own. A
 // tuple would do too, but it copies what's put in it.
+//
+// A function can't pass this to itself, since its type would grow at each level. It should pass on
+// its roots unchanged, beside a list of its own qubits, as README.md shows.
 pub fn both<First: Traced, Second: Traced>(first: First, second: Second) -> Both<First, Second> {
   Both { first, second }
 }
