@@ -1,7 +1,5 @@
 // A set of handles that's quick to add the same ones to again and again, as a circuit does.
 
-import hint
-
 // The table's sizes are the powers of two between these. The largest takes 1 MiB.
 const fewest_slots = 64
 const most_slots = 1 << 16
@@ -28,17 +26,24 @@ pub inline fn Seen.add(edit self, handle: Handle, number: Size) {
   }
 
   slot = number & (@recent.size - 1)
-  if slot < @recent.size and @recent[slot] == handle { return }
-  hint.cold_path()
-  @add_to_set(handle, slot)
+  @check_recent(handle, slot) catch Miss(_) { @add_to_set(handle, slot) }
 }
 
-fn Seen.add_to_set(edit self, handle: Handle, slot: Size) {
+// This is a failure because the compiler keeps what handles one out of a hot loop. With a plain
+// `if`, a long circuit takes three times as long to trace.
+type Miss {}
+
+inline fn Seen.check_recent(self, handle: Handle, slot: Size) fails Miss {
+  if slot >= @recent.size or @recent[slot] != handle { fail Miss {} }
+}
+
+// `simd` keeps this from being inlined, which would make each level of a deep value take ten times
+// as much stack to trace.
+simd fn Seen.add_to_set(edit self, handle: Handle, slot: Size) {
   claim every other: Handle {
     @handles.has(other) == (other == handle or (old @handles).has(other))
   }
 
-  hint.no_inline()
   if @handles.put(handle) { return }
   if slot < @recent.size { @recent[slot] = handle }
   if @misses_left > 0 {

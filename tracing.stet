@@ -1,7 +1,6 @@
 // Finds the handles in a program's own values. Records and variants are traced field by field with
 // no code of the program's, so a field that's added later can't be forgotten.
 
-import hint
 import type_parts { Array, Read, Slice }
 import ./handles { Qubit, Ref }
 import ./seen { Seen }
@@ -59,10 +58,9 @@ inline fn trace_items<T: Traced>(items: [T], edit found: Holdings) {
   for item in items { item.trace(edit found) }
 }
 
-// A long circuit takes a quarter less time this way. It's kept apart so that a deep tree of short
-// lists doesn't pay for its room on the stack.
-fn trace_in_blocks<T: Traced>(items: [T], edit found: Holdings) {
-  hint.no_inline()
+// A long circuit takes a fifth less time this way. `simd` keeps it from being inlined, so that a
+// deep tree of short lists doesn't pay for its room on the stack.
+simd fn trace_in_blocks<T: Traced>(items: [T], edit found: Holdings) {
   var at: Size = 0
   while at + 4 <= items.size {
     for k in 0..4 { items[at + k].trace(edit found) }

@@ -1,7 +1,6 @@
 // Times programs that mustn't be slow, and fails if one is. Times go to standard error, and
 // standard output has only results.
 
-import hint
 import math { pi }
 import qubits { Gate, Pauli, Qubit, Ref, Simulator, Term, Traced, both }
 import random
@@ -44,9 +43,9 @@ fn abandon_beside_a_large_group() {
 
 data Step<Handle> { handle: Handle, angle: F64 }
 
-// Returns the time that it takes just to read a circuit, which no tracing could beat.
-fn time_to_read<Handle: Equal>(circuit: [Step<Handle>]) -> Duration {
-  hint.no_inline()  // Otherwise a loop that calls this would only read it once.
+// Returns the time that it takes just to read a circuit. `simd` keeps this from being inlined in a
+// loop, which would then only read it once.
+simd fn time_to_read<Handle: Equal>(circuit: [Step<Handle>]) -> Duration {
   time_of(() => {
     // Using the count keeps the compiler from dropping the loop.
     repeats = circuit[1..].count(step => step.handle == circuit[0].handle)
