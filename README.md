@@ -74,7 +74,7 @@ energy = sim.expectation([
 Both calls take qubits from any mix of groups. Reading needs no roots and copies no array, so it works when the limit is full. It never merges, collects, measures or uses up a draw.
 
 ## Tiny amplitudes
-A gate or a merge takes an amplitude's real or imaginary part as 0 if its size is below 10⁻¹⁵², and keeps every other. So a chance of 10⁻¹⁶⁰ has all its digits, but one that comes only from smaller parts reads as 0. A matrix of several groups has 0 for any part below 2.2 × 10⁻³⁰⁸, which is the smallest normal float. That keeps gates, removals and readings as fast after a long decay as before it, since processors are slow to multiply with the numbers below that one.
+A gate or a merge takes an amplitude's real or imaginary part as 0 if its size is below 10⁻¹⁵², and keeps every other. That keeps gates, removals and readings as fast after a long decay as before it, since processors are slow to multiply numbers whose product is too small for a normal float. So a chance of 10⁻¹⁶⁰ has all its digits, but one that comes only from smaller parts reads as 0. A matrix of several groups has 0 for any part below 2.2 × 10⁻³⁰⁸, which is the smallest normal float.
 
 ## When it collects
 A simulator's *load* is its arrays' bytes, plus 256 for each qubit and each stored object, abandoned or not. `allocate`, `controlled` and `cnot` collect first if the call would otherwise leave any of these:
@@ -91,8 +91,8 @@ A call collects once at most, and only the limit causes a refusal. The limit and
 - A record with private fields needs one line, `Name is Traced { may read }`, with `pub` in front if other modules pass it. tests/own_types.tests shows that, and how to trace another library's container.
 - A function with qubits of its own takes `roots: any Traced` from its caller, and passes on `both(roots, mine)`, which copies nothing. The demo's `teleport` does. A recursive function has to do it another way, which is shown below.
 - For objects that are shared or form cycles, make a `Simulator<Node>`, `store` each Node, and link them by `Ref`. Unreachable objects are freed along with their qubits. Keep very long chains there too, since a plain recursive value is traced by recursion, and panics if it's millions deep.
-- **Every collection reads all of the roots,** and every object that they lead to, and their size doesn't make collections rarer. A handle that has been met before takes about 0.4 ns in a list, and a new one 10 ns or more. So a circuit of 300,000 gates in the roots adds 0.1 ms to each collection, and a run with 42,857 collections takes 8 s instead of 3. Ten times the gates make ten times the collections too, and so a hundred times that cost. To avoid it, pass just the qubits that the circuit names, and keep the circuit out of the roots. Storing it doesn't help.
-- Share parts by `Ref`, and not by `Frozen`, which is traced once for each path to it. A circuit that's doubled 28 times in that way takes 2 s to trace, though meeting a handle again takes no more memory.
+- **Every collection reads all of the roots,** and every object that they lead to, and their size doesn't make collections rarer. A handle that has been met before takes about 0.4 ns in a list, and a new one 10 ns or more. So a circuit of 300,000 gates in the roots adds 0.1 ms to each collection, and a run with 42,857 collections takes 10 s instead of 4. Ten times the gates make ten times the collections too, and so a hundred times that cost. To avoid it, pass just the qubits that the circuit names, and keep the circuit out of the roots. Storing it doesn't help.
+- Share parts by `Ref`, and not by `Frozen`, which is traced once for each path to it. A circuit that's doubled 28 times in that way takes 0.5 s to trace, and each further doubling doubles that. Meeting a handle again takes no more memory, beyond a table of repeats that stops growing at 1 MiB.
 
 ## Recursion
 **A function can't call itself with `both(roots, …)`,** even through other functions. Each level's roots would have a larger type than the last's, so the build fails with `endless-instances`, and the error may point into this package. Pass `roots` on unchanged instead, beside one list of the qubits that all the levels hold, and give the simulator `both` of them. That works at any depth, and copies nothing.
