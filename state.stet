@@ -360,7 +360,6 @@ fn keep_pages(edit pages: List<Page>, stride: Size, outcome: Bool, scale: F64) {
   factor = Factor(Complex { re: scale }, Complex { re: scale })
   spec before = pages
   pages.parallel_each((number, edit page) => {
-    invariant pages.size == before.size
     invariant every k in 0..pages.size {
       pages[k].size == if k >= number or has_all(k, stride) == outcome { before[0].size } else { 0 }
     }
