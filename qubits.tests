@@ -1,7 +1,6 @@
 import ./plain { is_close }
+import ./tests/helpers { entangled, gibibyte }
 
-// Under this limit nothing collects until the load passes 1 MiB, so a small test needs no roots.
-const roomy = 1 << 30
 const largest_limit = 1 << 56
 
 data Node { qubit: Qubit, next: Ref? = none }
@@ -9,7 +8,7 @@ data Node { qubit: Qubit, next: Ref? = none }
 test "an abandoned half of a Bell pair is measured out, and its partner is fair over seeds" {
   var ones = 0
   for seed in 0..1000 {
-    var sim = Simulator.new(seed, roomy)
+    var sim = Simulator.new(seed, gibibyte)
     kept = sim.allocate(())
     abandoned = sim.allocate(())
     sim.apply(:h, kept)
@@ -24,7 +23,7 @@ test "an abandoned half of a Bell pair is measured out, and its partner is fair 
 }
 
 test "qubits that are only reached through objects stay in superposition" {
-  var sim = Simulator<Node>.new(1, roomy)
+  var sim = Simulator<Node>.new(1, gibibyte)
   far = sim.allocate(())
   near = sim.allocate(())
   sim.apply(:h, far)
@@ -46,7 +45,7 @@ test "qubits that are only reached through objects stay in superposition" {
 }
 
 test "a collected qubit is refused by every call, and can't be revived" {
-  var sim = Simulator.new(1, roomy)
+  var sim = Simulator.new(1, gibibyte)
   gone = sim.allocate(())
   sim.collect(())
   live = sim.allocate(())
@@ -61,7 +60,7 @@ test "a collected qubit is refused by every call, and can't be revived" {
 }
 
 test "a repeated qubit or a bad angle is refused before anything is merged" {
-  var sim = Simulator.new(1, roomy)
+  var sim = Simulator.new(1, gibibyte)
   a = sim.allocate(())
   b = sim.allocate(())
   expect sim.cnot(a, a, ()) fails :repeated(a)
@@ -73,7 +72,7 @@ test "a repeated qubit or a bad angle is refused before anything is merged" {
 }
 
 test "a huge angle turns a qubit as any other does" {
-  var sim = Simulator.new(1, roomy)
+  var sim = Simulator.new(1, gibibyte)
   qubit = sim.allocate(())
   sim.apply(:ry(2e22), qubit)
   sine = -0.8522008497671888  // That's the sine of 10^22, from another library.
@@ -83,7 +82,7 @@ test "a huge angle turns a qubit as any other does" {
 test "a gate with many controls only acts where all of them are 1" {
   count = each(0..=5)
   for values in 0..1 << count {
-    var sim = Simulator.new(1, roomy)
+    var sim = Simulator.new(1, gibibyte)
     controls = List.filled_by(count, _ => sim.allocate(()))
     target = sim.allocate(())
     for k, control in controls {
@@ -94,34 +93,6 @@ test "a gate with many controls only acts where all of them are 1" {
     expect sim.array_size(target) == 2 << count
     expect sim.measure(target) == (values == (1 << count) - 1)
   }
-}
-
-test "the collector doesn't use up the program's draws" (seed: Int) {
-  expect coin_flips(seed, true) == coin_flips(seed, false)
-}
-
-fn coin_flips(seed: Int, collects: Bool) -> List<Bool> {
-  var sim = Simulator.new(seed, roomy)
-  coin = sim.allocate(())
-  other = sim.allocate(())
-  List.filled_by(8, _ => {
-    sim.cnot(other, sim.allocate(()), ())
-    if collects { sim.collect((coin, other)) }
-    sim.apply(:h, coin)
-    sim.measure(coin)
-  })
-}
-
-// Returns new qubits that are all 0 or all 1, with equal chances.
-fn entangled(edit sim: Simulator, count: Int, roots: any Traced) -> List<Qubit> {
-  var chain: List<Qubit> = [sim.allocate(roots)]
-  sim.apply(:h, chain[0])
-  while chain.size < count {
-    chain.push(sim.allocate(both(roots, chain)))
-    sim.cnot(chain[0], chain[chain.size - 1], both(roots, chain))
-  }
-
-  chain
 }
 
 test "a merge that just fits doesn't collect, and one that's a byte over does" {

@@ -4,8 +4,8 @@
 import math { pi }
 import qubits { Simulator }
 import random { Rng }
+import ./helpers { gibibyte, tangle }
 
-const roomy = 1 << 20
 const runs = 2000
 
 // Whether this many ones in all the runs is within four standard deviations of what's expected.
@@ -36,7 +36,7 @@ test "over many seeds, a first measurement gives 1 with its chance" {
   way = each(Way.all)
   chance = each(0.0, 0.1, 0.5, 0.8, 1.0)
   outcomes = List.filled_by(runs, seed => {
-    var sim = Simulator.new(seed, roomy)
+    var sim = Simulator.new(seed, gibibyte)
     toss(edit sim, way, chance)
   })
 
@@ -45,7 +45,7 @@ test "over many seeds, a first measurement gives 1 with its chance" {
 
 test "within one run, repeated measurements give 1 with their chance" {
   way = each(Way.all)
-  var sim = Simulator.new(1, roomy)
+  var sim = Simulator.new(1, gibibyte)
   outcomes = List.filled_by(runs, _ => toss(edit sim, way, 0.3))
   expect is_likely(outcomes.count(outcome => outcome), 0.3)
 }
@@ -53,7 +53,7 @@ test "within one run, repeated measurements give 1 with their chance" {
 test "two fair measurements agree half of the time, whichever of them are hidden" {
   (first, second) = (each(Way.all), each(Way.all))
   agreements = List.filled_by(runs, seed => {
-    var sim = Simulator.new(seed, roomy)
+    var sim = Simulator.new(seed, gibibyte)
     toss(edit sim, first, 0.5) == toss(edit sim, second, 0.5)
   })
 
@@ -63,7 +63,7 @@ test "two fair measurements agree half of the time, whichever of them are hidden
 test "the qubits that one collection measures come out independently" {
   shares_a_group = each(false, true)
   agreements = List.filled_by(runs, seed => {
-    var sim = Simulator.new(seed, roomy)
+    var sim = Simulator.new(seed, gibibyte)
     kept = List.filled_by(2, _ => sim.allocate(()))
     for qubit in kept {
       sim.apply(:h, qubit)
@@ -79,7 +79,7 @@ test "the qubits that one collection measures come out independently" {
 }
 
 fn tosses(seed: Int, way: Way) -> List<Bool> {
-  var sim = Simulator.new(seed, roomy)
+  var sim = Simulator.new(seed, gibibyte)
   List.filled_by(48, _ => toss(edit sim, way, 0.5))
 }
 
@@ -97,7 +97,7 @@ test "the same seed gives the same outcomes" (seed: Int, way: Way) {
 }
 
 test "a copy of a simulator has its own arrays, and goes on as the original would" (way: Way) {
-  var original = Simulator.new(1, roomy)
+  var original = Simulator.new(1, gibibyte)
   qubit = original.allocate(())
   var twin = copy original
   twin.apply(:x, qubit)
@@ -107,9 +107,38 @@ test "a copy of a simulator has its own arrays, and goes on as the original woul
   }
 }
 
+type Interruption = nothing | collection | reset
+
+fn coin_flips(seed: Int, before_each: Interruption) -> List<Bool> {
+  var sim = Simulator.new(seed, gibibyte)
+  coin = sim.allocate(())
+  others = tangle(edit sim)
+  List.filled_by(32, round => {
+    match before_each {
+      :nothing => {}
+      :collection => {
+        sim.cnot(others[round % 4], sim.allocate(()), ())
+        expect sim.collect((coin, others)).measured_qubits == 1
+      }
+      :reset => sim.reset(others[round % 4])
+    }
+
+    sim.apply(:h, coin)
+    sim.measure(coin)
+  })
+}
+
+test "the collector doesn't use up the program's draws" (seed: Int) {
+  expect coin_flips(seed, :collection) == coin_flips(seed, :nothing)
+}
+
+test "a reset doesn't use up the program's draws" (seed: Int) {
+  expect coin_flips(seed, :reset) == coin_flips(seed, :nothing)
+}
+
 // Plays one round of the CHSH game, in which the program picks both of its questions at random.
 fn wins_bell_game(seed: Int) -> Bool {
-  var sim = Simulator.new(seed, roomy), rng = random.new(seed)
+  var sim = Simulator.new(seed, gibibyte), rng = random.new(seed)
   alice = sim.allocate(())
   bob = sim.allocate(alice)
   sim.apply(:h, alice)
@@ -128,7 +157,7 @@ test "a Bell test gets the quantum result, though its questions come from the si
 
 test "a survivor stays fair, though the program flips it by a stream of the simulator's seed" {
   outcomes = List.filled_by(runs, seed => {
-    var sim = Simulator.new(seed, roomy), rng = random.stream(seed, 1)
+    var sim = Simulator.new(seed, gibibyte), rng = random.stream(seed, 1)
     kept = sim.allocate(())
     sim.apply(:h, kept)
     sim.cnot(kept, sim.allocate(kept), ())
@@ -153,7 +182,7 @@ fn are_unrelated(outcomes: [Bool], take rng: Rng) -> Bool {
 
 // A program numbers its own streams, and its runs, by counting.
 test "no outcome follows a generator that the program makes from the seed" (seed: Int, far: i32) {
-  var sim = Simulator.new(seed, roomy)
+  var sim = Simulator.new(seed, gibibyte)
   way = each(Way.all)
   outcomes = List.filled_by(258, _ => toss(edit sim, way, 0.5))
   for offset in -1..=1 {

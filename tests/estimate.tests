@@ -2,8 +2,7 @@
 
 import qubits { Error, Estimate, EstimateError, Qubit, Ref, Simulator, Term, estimate }
 import ../plain { is_close }
-
-const gibibyte = 1 << 30
+import ./helpers { gibibyte }
 
 // A qubit that starts at 1 decays, by meeting 20 others that are each abandoned.
 fn decay(edit sim: Simulator) -> List<F64> {

@@ -1,8 +1,7 @@
 // Tests what a simulator makes of the handles of one that has a different seed.
 
 import qubits { Qubit, Report, Simulator }
-
-const gibibyte = 1 << 30
+import ./helpers { gibibyte }
 
 test "another simulator's qubit is refused by every call" {
   var first = Simulator.new(1, gibibyte), second = Simulator.new(2, gibibyte)

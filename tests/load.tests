@@ -2,8 +2,7 @@
 
 import qubits { Qubit, Report, Simulator }
 import ../plain { is_close }
-
-const gibibyte = 1 << 30
+import ./helpers { gibibyte }
 
 test "entangled temporaries are collected long before a generous limit" {
   var sim = Simulator.new(1, gibibyte)

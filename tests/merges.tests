@@ -1,8 +1,9 @@
 // Tests the collections that come before a merge because its array is large. Each test also holds a
 // group of 22 qubits, so that the load alone would call for none.
 
-import qubits { Qubit, Ref, Report, Simulator, Term }
+import qubits { Qubit, Ref, Report, Simulator }
 import ../plain { is_close }
+import ./helpers { added_since, expectation_of, gibibyte }
 
 data Held { large: List<Qubit>, a: Qubit, objects: List<Ref>, temporaries: List<Qubit> = [] }
 
@@ -18,62 +19,60 @@ fn set_up(edit sim: Simulator, object_count: Size) -> Held {
   held
 }
 
-// Returns how many collections there have been, and how many qubits they measured.
-fn since(before: Report, sim: Simulator) -> (Int, Int) {
-  (sim.totals.collections - before.collections, sim.totals.measured_qubits - before.measured_qubits)
-}
-
 // test/speed.sh times these rounds beside a group of 26.
 test "a large group doesn't let abandoned qubits swell a small one" {
   set_time_limit(120s)
-  var sim = Simulator.new(1, 1 << 30)
+  var sim = Simulator.new(1, gibibyte)
   held = set_up(edit sim, 0)
   before = sim.totals
-  x = Term { weight: 1.0, factors: [(held.large[0], :x)] }
-  x_before = sim.expectation([x])
+  x_before = expectation_of(sim, [(held.large[0], :x)])
   for round in 1..=1000 {
     sim.cnot(held.a, sim.allocate(held), held)
     if round == 15 {
-      expect since(before, sim) == (0, 0) and sim.array_size(held.a) == 65_536
+      expect added_since(before, sim.totals) == Report {}
+      expect sim.array_size(held.a) == 65_536
     }
 
     if round == 16 {
-      expect since(before, sim) == (1, 15) and sim.array_size(held.a) == 4
+      expect added_since(before, sim.totals) == Report { collections: 1, measured_qubits: 15 }
+      expect sim.array_size(held.a) == 4
     }
   }
 
-  expect since(before, sim) == (66, 990) and sim.array_size(held.a) == 2048
+  expect added_since(before, sim.totals) == Report { collections: 66, measured_qubits: 990 }
+  expect sim.array_size(held.a) == 2048
   expect sim.bytes_used() == 67_141_632
   expect sim.array_size(held.large[0]) == 1 << 22 and sim.is_exact(held.large[0])
-  expect sim.expectation([x]) == x_before
+  expect expectation_of(sim, [(held.large[0], :x)]) == x_before
 }
 
 test "a merge doesn't collect until it passes 256 bytes for each qubit and object" {
   set_time_limit(120s)
   (object_count, collecting_round) = each((8152, 16), (8153, 17))
-  var sim = Simulator.new(1, 1 << 30)
+  var sim = Simulator.new(1, gibibyte)
   held = set_up(edit sim, object_count)
   before = sim.totals
   for _ in 1..collecting_round { sim.cnot(held.a, sim.allocate(held), held) }
-  expect since(before, sim) == (0, 0)
+  expect added_since(before, sim.totals) == Report {}
   sim.cnot(held.a, sim.allocate(held), held)
-  expect since(before, sim) == (1, collecting_round - 1)
+  expect added_since(before, sim.totals)
+    == Report { collections: 1, measured_qubits: collecting_round - 1 }
 }
 
 test "a large merge measures nothing that's held, and a gate that merges nothing doesn't collect" {
   set_time_limit(120s)
-  var sim = Simulator.new(1, 1 << 30)
+  var sim = Simulator.new(1, gibibyte)
   var held = set_up(edit sim, 0)
   before = sim.totals
   for round in 1..=19 {
     temporary = sim.allocate(held)
     held.temporaries.push(temporary)
     sim.cnot(held.a, temporary, held)
-    expect since(before, sim) == (max(round - 15, 0), 0)
+    expect added_since(before, sim.totals) == Report { collections: max(round - 15, 0) }
   }
 
   expect sim.is_exact(held.a) and is_close(sim.probability(held.a), 0.5)
   expect sim.bytes_used() == 83_886_080
   for _ in 0..10 { sim.cnot(held.a, held.temporaries[18], held) }
-  expect since(before, sim) == (4, 0)
+  expect added_since(before, sim.totals) == Report { collections: 4 }
 }

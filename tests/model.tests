@@ -9,6 +9,7 @@
 import qubits { Gate, Pauli, Qubit, Ref, Report, Simulator, Term }
 import random { Rng }
 import ../plain { Amplitude }
+import ./helpers { added_since }
 
 const max_qubits = 7
 
@@ -238,16 +239,6 @@ fn Trial.step(edit self) {
       @model.roots.objects.clear()
     }
     else => {}
-  }
-}
-
-fn added_since(before: Report, after: Report) -> Report {
-  Report {
-    collections: after.collections - before.collections,
-    measured_qubits: after.measured_qubits - before.measured_qubits,
-    dropped_groups: after.dropped_groups - before.dropped_groups,
-    dropped_qubits: after.dropped_qubits - before.dropped_qubits,
-    freed_objects: after.freed_objects - before.freed_objects,
   }
 }
 

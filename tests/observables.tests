@@ -2,16 +2,7 @@
 
 import qubits { Pauli, Qubit, Report, Simulator, Term }
 import ../plain { Amplitude, is_close, is_matrix }
-
-const gibibyte = 1 << 30
-
-fn bell_pair(edit sim: Simulator) -> (Qubit, Qubit) {
-  a = sim.allocate(())
-  b = sim.allocate(a)
-  sim.apply(:h, a)
-  sim.cnot(a, b, ())
-  (a, b)
-}
+import ./helpers { bell_pair, expectation_of, gibibyte }
 
 // Returns two separate qubits. The first is 1, and the second has a Y of 1.
 fn one_and_plus_i(edit sim: Simulator) -> (Qubit, Qubit) {
@@ -32,17 +23,13 @@ fn live_gone_and_foreign(edit sim: Simulator) -> (Qubit, Qubit, Qubit) {
   (live, gone, other.allocate(()))
 }
 
-fn value_of(sim: Simulator, factors: [(Qubit, Pauli)]) -> F64 {
-  sim.expectation([Term { weight: 1.0, factors }])
-}
-
 test "a Bell pair has its correlations, and their sum" {
   var sim = Simulator.new(1, gibibyte)
   (a, b) = bell_pair(edit sim)
-  expect is_close(value_of(sim, [(a, :x), (b, :x)]), 1.0)
-  expect is_close(value_of(sim, [(a, :y), (b, :y)]), -1.0)
-  expect is_close(value_of(sim, [(a, :z), (b, :z)]), 1.0)
-  expect is_close(value_of(sim, [(a, :z)]), 0.0)
+  expect is_close(expectation_of(sim, [(a, :x), (b, :x)]), 1.0)
+  expect is_close(expectation_of(sim, [(a, :y), (b, :y)]), -1.0)
+  expect is_close(expectation_of(sim, [(a, :z), (b, :z)]), 1.0)
+  expect is_close(expectation_of(sim, [(a, :z)]), 0.0)
 
   terms = [
     Term { weight: 2.0 },
@@ -58,8 +45,8 @@ test "a Bell pair has its correlations, and their sum" {
 test "a term spans separate groups when the limit is full, and leaves them separate" {
   var sim = Simulator.new(1, 64)
   (p, q) = one_and_plus_i(edit sim)
-  expect is_close(value_of(sim, [(q, :y)]), 1.0)
-  expect is_close(value_of(sim, [(p, :z), (q, :y)]), -1.0)
+  expect is_close(expectation_of(sim, [(q, :y)]), 1.0)
+  expect is_close(expectation_of(sim, [(p, :z), (q, :y)]), -1.0)
   expect sim.group_count() == 2 and sim.totals == Report {}
 }
 
@@ -67,7 +54,7 @@ test "a term can name 1,001 separate qubits" {
   var sim = Simulator.new(1, 32_032), held = List<Qubit>()
   for _ in 0..1001 { held.push(sim.allocate(held)) }
   for qubit in held { sim.apply(:x, qubit) }
-  expect value_of(sim, held.map(qubit => (qubit, Pauli.z))) == -1.0
+  expect expectation_of(sim, held.map(qubit => (qubit, Pauli.z))) == -1.0
 }
 
 test "huge terms that cancel leave a small one as it was" {

@@ -1,7 +1,8 @@
 // Tests recursive functions that pass on their roots as README.md says.
 
-import qubits { Qubit, Report, Simulator, Term, Traced, both }
+import qubits { Qubit, Report, Simulator, Traced, both }
 import ../plain { is_close }
+import ./helpers { expectation_of, gibibyte }
 
 // What a collection at the bottom did, and the size of the last ancilla's array after it.
 data Bottom { report: Report, qubit_count: Int, array_size: Int }
@@ -29,18 +30,18 @@ fn nest(
 }
 
 test "every level's ancilla is held at the bottom, and is garbage once it's uncomputed" {
-  var sim = Simulator.new(1, 1 << 30), ancillas = List<Qubit>()
+  var sim = Simulator.new(1, gibibyte), ancillas = List<Qubit>()
   a = sim.allocate(())
   sim.apply(:h, a)
   expect nest(edit sim, a, 10, true, a, edit ancillas)
     == Bottom { report: Report { collections: 1 }, qubit_count: 11, array_size: 2048 }
 
   expect sim.collect(a) == Report { collections: 1, measured_qubits: 10 } and sim.is_exact(a)
-  expect is_close(sim.expectation([Term { weight: 1.0, factors: [(a, :x)] }]), 1.0)
+  expect is_close(expectation_of(sim, [(a, :x)]), 1.0)
 }
 
 test "the ancillas of 1,000 levels are all held at the bottom" {
-  var sim = Simulator.new(1, 1 << 30), ancillas = List<Qubit>()
+  var sim = Simulator.new(1, gibibyte), ancillas = List<Qubit>()
   a = sim.allocate(())
   expect nest(edit sim, a, 1000, false, a, edit ancillas)
     == Bottom { report: Report { collections: 1 }, qubit_count: 1001, array_size: 2 }

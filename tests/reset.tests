@@ -1,16 +1,10 @@
 // Tests resetting a qubit. test/memory.sh resets one of a group that fills 256 MB.
 
-import qubits { Complex, Gate, Pauli, Qubit, Report, Simulator, Term }
+import qubits { Complex, Gate, Qubit, Report, Simulator }
 import ../plain { is_close }
-
-const gibibyte = 1 << 30
+import ./helpers { bell_pair, expectation_of, gibibyte, tangle }
 
 data Holder { qubit: Qubit }
-
-// Returns the expectation value of the same operator on each of these qubits.
-fn expectation_of(sim: Simulator, pauli: Pauli, asked: [Qubit]) -> F64 {
-  sim.expectation([Term { weight: 1.0, factors: asked.map(qubit => (qubit, pauli)) }])
-}
 
 test "a lone qubit in any state becomes 0, though the limit is full" (seed: Int) {
   var sim = Simulator.new(seed, 32)
@@ -21,15 +15,12 @@ test "a lone qubit in any state becomes 0, though the limit is full" (seed: Int)
   if each(false, true) { expect not sim.measure(a) }
 
   sim.apply(:h, a)
-  expect is_close(expectation_of(sim, :x, [a]), 1.0) and sim.totals == Report {}
+  expect is_close(expectation_of(sim, [(a, :x)]), 1.0) and sim.totals == Report {}
 }
 
 test "a reset halves a full array at once, and the others stay together" (seed: Int) {
   var sim = Simulator.new(seed, 128)
-  a = sim.allocate(())
-  b = sim.allocate(a)
-  sim.apply(:h, a)
-  sim.cnot(a, b, ())
+  (a, b) = bell_pair(edit sim)
   t = sim.allocate((a, b))
   for _ in 0..2 { sim.cnot(a, t, b) }
   sim.apply(:x, t)
@@ -39,8 +30,8 @@ test "a reset halves a full array at once, and the others stay together" (seed: 
   expect sim.probability(t) == 0.0 and sim.array_size(t) == 2 and sim.array_size(a) == 4
   expect sim.qubit_count() == 3 and sim.group_count() == 2 and sim.bytes_used() == 96
   expect sim.totals == Report {}
-  expect is_close(expectation_of(sim, :x, [a, b]), 1.0)
-  expect is_close(expectation_of(sim, :z, [a, b]), 1.0)
+  expect is_close(expectation_of(sim, [(a, :x), (b, :x)]), 1.0)
+  expect is_close(expectation_of(sim, [(a, :z), (b, :z)]), 1.0)
   expect sim.is_exact(a) and sim.is_exact(b) and sim.is_exact(t)
 }
 
@@ -94,14 +85,11 @@ test "one check qubit serves for 100,000 rounds with no collection" {
 
 test "resetting half of a Bell pair makes the other half inexact, until that's reset" (seed: Int) {
   var sim = Simulator.new(seed, 64)
-  a = sim.allocate(())
-  b = sim.allocate(a)
-  sim.apply(:h, a)
-  sim.cnot(a, b, ())
+  (a, b) = bell_pair(edit sim)
 
   sim.reset(a)
   expect sim.probability(a) == 0.0 and sim.bytes_used() == 64
-  expect is_close(expectation_of(sim, :z, [b]).abs(), 1.0)
+  expect is_close(expectation_of(sim, [(b, :z)]).abs(), 1.0)
   expect sim.is_exact(a) and not sim.is_exact(b)
 
   sim.reset(b)
@@ -119,17 +107,6 @@ test "a reset leaves the others exact just if its other outcome's chance is belo
   sim.apply(:ry(angle), t)
   sim.reset(t)
   expect sim.is_exact(a) == stays_exact and sim.is_exact(t)
-}
-
-// Entangles four qubits, with amplitudes that are all different.
-fn tangle(edit sim: Simulator) -> List<Qubit> {
-  all = List.filled_by(4, _ => sim.allocate(()))
-  for k, qubit in all { sim.apply(:ry(0.9 + 0.4 * F64(k)), qubit) }
-  for k, qubit in all {
-    sim.controlled(:rx(1.0 + F64(k)), [qubit], all[(k + 1) % 4], all)
-  }
-
-  all
 }
 
 // A run has one of just two results. Weighting those by their true chances leaves no sampling
@@ -157,19 +134,4 @@ test "averaged over seeds, a reset leaves the others' density matrix as it was" 
     gaps.all(gap => is_close(gap.re, 0.0) and is_close(gap.im, 0.0))
       and (share - chance).abs() < 4.0 * (chance * (1.0 - chance) / 2000.0).sqrt()
   })
-}
-
-fn coin_flips(seed: Int, resets: Bool) -> List<Bool> {
-  var sim = Simulator.new(seed, gibibyte)
-  coin = sim.allocate(())
-  all = tangle(edit sim)
-  List.filled_by(32, round => {
-    if resets { sim.reset(all[round % 4]) }
-    sim.apply(:h, coin)
-    sim.measure(coin)
-  })
-}
-
-test "a reset doesn't use up the program's draws" (seed: Int) {
-  expect coin_flips(seed, true) == coin_flips(seed, false)
 }

@@ -2,6 +2,7 @@
 
 import qubits { Complex, Simulator }
 import ../plain { is_set }
+import ./helpers { gibibyte }
 
 test "a qubit that has decayed for long enough is exactly 0" {
   set_time_limit(120s)
@@ -27,7 +28,7 @@ type Exponent = Int where 0 <= it <= 150
 test "a matrix of separate qubits keeps each entry, unless it's too small for a normal float" (
   exponents: [Exponent; 4],
 ) {
-  var sim = Simulator.new(1, 1 << 30)
+  var sim = Simulator.new(1, gibibyte)
   held = List.filled_by(4, _ => sim.allocate(()))
   for k, qubit in held { sim.apply(:ry(2e-1 * F64(0.1).powi(exponents[k])), qubit) }
   for row, entries in sim.density_matrix(held) {
@@ -51,7 +52,7 @@ test "a matrix of separate qubits keeps each entry, unless it's too small for a 
 }
 
 test "a tiny chance keeps its digits" {
-  var sim = Simulator.new(1, 1 << 30)
+  var sim = Simulator.new(1, gibibyte)
   a = sim.allocate(())
   b = sim.allocate(a)
   sim.apply(:ry(2e-40), a)
