@@ -178,6 +178,14 @@ test "a survivor keeps its state through thousands of collections" {
   expect sim.probability(kept) < 1e-24
 }
 
+test "calls that need no qubit work under a limit of 0" {
+  var sim = Simulator.new(1, 0)
+  lowest = Term { weight: -F64.max_value() }
+  expect sim.joint_probability([]) == 1.0
+  expect sim.expectation([lowest, lowest]) == -F64.infinity()
+  expect sim.collect(()) == Report { collections: 1 }
+}
+
 test "each error has a message" {
   qubit = Qubit { seed: 1, number: 3 }
   expect "{Error.collected(qubit)}" == "qubit 3 was collected, since no root led to it"

@@ -1,4 +1,4 @@
-// Tests what a simulator makes of the handles of one that has a different seed.
+// Tests what a simulator makes of the handles of another, or of a copy of itself.
 
 import qubits { Qubit, Report, Simulator }
 import ./helpers { gibibyte }
@@ -44,4 +44,17 @@ test "another simulator's handles keep nothing alive in the roots" {
   expect second.collect((a, ref))
     == Report { collections: 1, dropped_groups: 1, dropped_qubits: 1, freed_objects: 1 }
   expect first.has(a) and first.object(ref) == a and first.totals == Report {}
+}
+
+test "going back to a saved copy revives a handle that was made since" {
+  var sim = Simulator.new(1, gibibyte)
+  saved = copy sim
+  stale = sim.allocate(())
+  sim = saved
+  expect sim.apply(:x, stale) fails :collected(stale)
+
+  fresh = sim.allocate(())
+  expect fresh == stale
+  sim.apply(:x, stale)
+  expect sim.probability(fresh) == 1.0
 }

@@ -110,3 +110,18 @@ test "a collection sets the next bound, even one that was asked for or that ends
   sim.controlled(:x, [], qubit, held)
   expect sim.totals == Report { collections: 2, freed_objects: 3002 }
 }
+
+test "a copy of a simulator has its own load and its own objects" {
+  var original = Simulator<Int>.new(1, gibibyte)
+  ref = original.store(5)
+  for _ in 0..3640 { _ = original.allocate(ref) }
+  expect original.bytes_used() + 256 * (3640 + 1) == 1_048_576
+
+  var twin = copy original
+  if edit twin.object(ref) is some(number) { number = 6 }
+  _ = twin.allocate(ref)
+  expect twin.totals == Report { collections: 1, dropped_groups: 3640, dropped_qubits: 3640 }
+  expect twin.qubit_count() == 1 and twin.object(ref) == 6
+  expect original.totals == Report {}
+  expect original.qubit_count() == 3640 and original.object(ref) == 5
+}

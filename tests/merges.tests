@@ -1,4 +1,4 @@
-// Tests the collections that come before a merge because its array is large. Each test also holds a
+// Tests the collections that come before a merge because its array is large. Most also hold a
 // group of 22 qubits, so that the load alone would call for none.
 
 import qubits { Qubit, Ref, Report, Simulator }
@@ -75,4 +75,22 @@ test "a large merge measures nothing that's held, and a gate that merges nothing
   expect sim.bytes_used() == 83_886_080
   for _ in 0..10 { sim.cnot(held.a, held.temporaries[18], held) }
   expect added_since(before, sim.totals) == Report { collections: 4 }
+}
+
+test "a merge that has all three reasons to collect does so once" {
+  var sim = Simulator.new(1, 1_048_608)
+  group = List.filled_by(16, _ => sim.allocate(()))
+  sim.controlled(:z, group[1..], group[0], group)
+  extra = sim.allocate(group)
+  before = sim.totals
+  if each(false, true) {
+    expect sim.cnot(group[0], extra, group) fails :over_memory_limit(1_048_608)
+    expect added_since(before, sim.totals) == Report { collections: 1 }
+    expect sim.group_count() == 2 and sim.bytes_used() == 1_048_608
+  } else {
+    sim.cnot(group[0], extra, group[..15])
+    expect added_since(before, sim.totals) == Report { collections: 1, measured_qubits: 1 }
+    expect not sim.has(group[15]) and sim.is_exact(extra)
+    expect sim.group_count() == 1 and sim.bytes_used() == 1_048_576
+  }
 }

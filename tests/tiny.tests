@@ -59,3 +59,16 @@ test "a tiny chance keeps its digits" {
   sim.controlled(:ry(2e-40), [a], b, ())
   expect has_12_digits(sim.probability(a), 1e-80) and has_12_digits(sim.probability(b), 1e-160)
 }
+
+fn chance_after(count: Int, angle: F64) -> F64 {
+  var sim = Simulator.new(1, gibibyte)
+  qubit = sim.allocate(())
+  for _ in 0..count { sim.apply(:ry(angle), qubit) }
+  sim.probability(qubit)
+}
+
+test "a part that was taken as 0 stays so, though the same turn in larger steps is kept" {
+  expect chance_after(1000, 1e-152) == 0.0
+  expect has_12_digits(chance_after(1, 1e-149), 2.5e-299)
+  expect has_12_digits(chance_after(250, 4e-152), 2.5e-299)
+}
