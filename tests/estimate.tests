@@ -21,7 +21,7 @@ fn rounded(found: [Estimate]) -> List<Text> {
   found.map(each_one => "{each_one.mean.to_fixed(6)} ± {each_one.standard_error.to_fixed(6)}")
 }
 
-test "a decay over 100,000 seeds has the ticket's means and errors" {
+test "a decay over 100,000 seeds has the means and errors that README.md shows" {
   set_time_limit(120s)
   found = estimate(0, 99_999, 128, (edit sim, _) => decay(edit sim))
   expect rounded(found) == ["0.281320 ± 0.001299", "0.437360 ± 0.002598"]

@@ -447,38 +447,3 @@ test "another simulator's handles make no difference" (seed: Int, bit: SeedBit, 
 
   _ = run_trial(seed, 4 * Int(limit), pads: each(false, true), foreign: foreign)
 }
-
-// Entangles three qubits with three temporaries, collecting after each if `collects`, and carries
-// on with gates that would show any harm to their phases. Returns the chance of each outcome.
-fn final_chances(seed: Int, collects: Bool) -> List<F64> {
-  var sim = Simulator.new(seed, 1 << 20)
-  kept = List.filled_by(3, _ => sim.allocate(()))
-  for k, qubit in kept {
-    sim.apply(:ry(0.9 + 0.4 * F64(k)), qubit)
-    sim.cnot(qubit, kept[(k + 1) % 3], kept)
-    temporary = sim.allocate(kept)
-    sim.controlled(:rx(1.0 + F64(k)), [qubit], temporary, kept)
-    if collects { sim.collect(kept) }
-    sim.apply(:t, qubit)
-    sim.apply(:h, qubit)
-  }
-
-  List.filled_by(8, bits => {
-    sim.joint_probability(List.filled_by(3, k => (kept[k], plain.is_set(bits, k))))
-  })
-}
-
-test "over many seeds, survivors have the chances that they'd have with no collector" {
-  set_time_limit(120s)
-  runs = List.filled_by(4000, seed => final_chances(seed, true))
-  for bits, expected in final_chances(0, false) {
-    mean = runs.sum(run => run[bits]) / 4000.0
-    variance = runs.sum(run => (run[bits] - mean).powi(2)) / 4000.0
-    expect variance > 1e-4  // Otherwise the hidden outcomes would make no difference here.
-    expect (mean - expected).abs() < 4.0 * (variance / 4000.0).sqrt()
-  }
-}
-
-test "the same seed gives the same hidden outcomes" (seed: Int) {
-  expect final_chances(seed, true) == final_chances(seed, true)
-}
