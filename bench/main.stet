@@ -1,9 +1,9 @@
 // Times the simulator on one group that fills its memory limit, and then on many small groups.
 //
-// Its argument is the large group's number of qubits. Times go to standard error. Standard output
-// has only results, which are the same on every run.
+// Its argument is the large group's number of qubits.
 
 import qubits { Pauli, Qubit, Ref, Simulator, Term, both }
+import ./timing { log_time }
 
 const small_jobs = 1_000_000
 
@@ -25,12 +25,6 @@ fn usage() -> u8 {
   2
 }
 
-fn timed<E>(label: LogLine, work: fn() fails E) fails E {
-  start = Clock.monotonic()
-  work()
-  Log.line("{label}: {Clock.monotonic() - start}")
-}
-
 // Adds a qubit to the first one's group, with a value that depends on that one's.
 fn grow(edit sim: Simulator, edit held: List<Qubit>) {
   held.push(sim.allocate(held))
@@ -42,30 +36,30 @@ fn large_group(count: Int) {
   var sim = Simulator.new(1, (16 << count) + 32)
   var held: List<Qubit> = [sim.allocate(())]
   sim.apply(:h, held[0])
-  timed("build the group", () => {
+  log_time("build the group", () => {
     for _ in 1..count { grow(edit sim, edit held) }
   })
 
   for bit in [0, 1, 8, count - 1] {
-    timed("h on bit {bit}", () => sim.apply(:h, held[bit]))
-    timed("t on bit {bit}", () => sim.apply(:t, held[bit]))
-    timed("cnot from bit {bit}", () => sim.cnot(held[bit], held[5], held))
+    log_time("h on bit {bit}", () => sim.apply(:h, held[bit]))
+    log_time("t on bit {bit}", () => sim.apply(:t, held[bit]))
+    log_time("cnot from bit {bit}", () => sim.cnot(held[bit], held[5], held))
   }
 
   for pauli in Pauli.all {
     term = Term { weight: 1.0, factors: held.map(qubit => (qubit, pauli)) }
-    timed("expect {pauli} on every qubit", () => { _ = sim.expectation([term]) })
+    log_time("expect {pauli} on every qubit", () => { _ = sim.expectation([term]) })
   }
 
-  timed("a matrix of 2 qubits", () => { _ = sim.density_matrix([held[0], held[count - 1]]) })
+  log_time("a matrix of 2 qubits", () => { _ = sim.density_matrix([held[0], held[count - 1]]) })
 
   for bit in [count - 1, 8, 1, 0] {
     held.remove(bit)
-    timed("collect bit {bit}", () => sim.collect(held))
-    timed("merge a new qubit", () => grow(edit sim, edit held))
+    log_time("collect bit {bit}", () => sim.collect(held))
+    log_time("merge a new qubit", () => grow(edit sim, edit held))
   }
 
-  timed("abandon a qubit and merge another, 10 times", () => {
+  log_time("abandon a qubit and merge another, 10 times", () => {
     for round in 0..10 {
       held.remove(1 + round)
       grow(edit sim, edit held)
@@ -77,11 +71,11 @@ fn large_group(count: Int) {
   Console.print("the newest qubit's chance is {chance}")
 
   // A qubit that leaves joins again as the highest bit, so each call is timed on a full group.
-  timed("measure bit 0", () => { _ = sim.measure(held[0]) })
+  log_time("measure bit 0", () => { _ = sim.measure(held[0]) })
   sim.cnot(held[1], held[0], held)
-  timed("reset bit 0", () => sim.reset(held[1]))
+  log_time("reset bit 0", () => sim.reset(held[1]))
   sim.cnot(held[0], held[1], held)
-  timed("drop the group", () => sim.collect(()))
+  log_time("drop the group", () => sim.collect(()))
 }
 
 // Entangles every other qubit of one group, and abandons the rest, which sit between them. Undoing
@@ -94,7 +88,7 @@ fn round_trip(count: Int) {
 
   kept = List.filled_by(count / 2, k => all[2 * k + 1])
   for k in 1..kept.size { sim.controlled(:ry(F64(k)), [kept[k - 1]], kept[k], all) }
-  timed("collect half of the qubits", () => sim.collect(kept))
+  log_time("collect half of the qubits", () => sim.collect(kept))
   for k in reverse 1..kept.size { sim.controlled(:ry(-F64(k)), [kept[k - 1]], kept[k], kept) }
   for k, qubit in kept { sim.apply(:rx(-F64(2 * k + 2)), qubit) }
   fidelity = sim.joint_probability(kept.map(qubit => (qubit, false)))
@@ -141,7 +135,7 @@ fn small_groups() {
 
   // The other halves are held until the end, so that one collection removes them all.
   var others = List<Qubit>()
-  timed("make a million pairs, and a list that holds half of each", () => {
+  log_time("make a million pairs, and a list that holds half of each", () => {
     for _ in 0..small_jobs {
       qubit = sim.allocate(both(head, others))
       other = sim.allocate(both((head, qubit), others))
@@ -152,27 +146,27 @@ fn small_groups() {
     }
   })
 
-  timed("collect the other halves", () => sim.collect(head))
+  log_time("collect the other halves", () => sim.collect(head))
   Console.print("{sim.totals.measured_qubits} measured, {sim.bytes_used()} bytes")
-  timed("drop them all", () => sim.collect(()))
+  log_time("drop them all", () => sim.collect(()))
 
   pair = [sim.allocate(()), sim.allocate(())]
-  timed("a million h gates on a pair", () => {
+  log_time("a million h gates on a pair", () => {
     for _ in 0..small_jobs { sim.apply(:h, pair[0]) }
   })
 
-  timed("a million cnot gates on a pair", () => {
+  log_time("a million cnot gates on a pair", () => {
     for _ in 0..small_jobs { sim.cnot(pair[0], pair[1], pair) }
   })
 
-  timed("a million merges and measurements", () => {
+  log_time("a million merges and measurements", () => {
     for _ in 0..small_jobs {
       sim.cnot(pair[0], pair[1], pair)
       _ = sim.measure(pair[1])
     }
   })
 
-  timed("a million merges and resets", () => {
+  log_time("a million merges and resets", () => {
     for _ in 0..small_jobs {
       sim.cnot(pair[0], pair[1], pair)
       sim.reset(pair[1])

@@ -4,6 +4,7 @@
 
 import io
 import qubits { Pauli, Qubit, Ref, Simulator, Term, both, estimate }
+import ./timing { check_time, time_of }
 
 const count = 24
 
@@ -12,10 +13,9 @@ const memory_limit = (16 << count) + 32
 
 // This is for the program, its threads and the allocator's spare blocks, which take about 15 MB on
 // four cores. A removal that freed nothing would take 128 MB.
-const allowance = 32 << 20
+const allowance = 32_000_000
 
 data OverLimit { step: Text, peak_bytes: Int }
-data TooSlow { step: Text, time: Duration }
 
 fn peak_bytes() -> Int {
   (_, rest) = io.read_text("/proc/self/status").cut_text("VmHWM:")
@@ -25,12 +25,13 @@ fn peak_bytes() -> Int {
 
 fn check(step: Str, sim: Simulator) {
   Console.print("{step}: {sim.bytes_used() >> 20} MB in use")
-  check_peak(step, memory_limit + allowance)
+  check_peak(step, memory_limit)
 }
 
-fn check_peak(step: Str, most_bytes: Int) {
+// The process may have held this many bytes of arrays, and the allowance.
+fn check_peak(step: Str, array_bytes: Int) {
   Log.line("the peak so far is {peak_bytes() >> 20} MB")
-  if peak_bytes() > most_bytes { fail OverLimit { step, peak_bytes: peak_bytes() } }
+  if peak_bytes() > array_bytes + allowance { fail OverLimit { step, peak_bytes: peak_bytes() } }
 }
 
 // Checks the parity of two held qubits five million times, with a new qubit each time.
@@ -47,7 +48,7 @@ fn abandon_checks() {
 
   step = "abandon five million checks"
   Console.print("{step}: at most {most_qubits} qubits, {sim.totals.measured_qubits} measured")
-  check_peak(step, 32_000_000)
+  check_peak(step, array_bytes: 0)
 }
 
 // Keeping each run's numbers would take 64 MB.
@@ -60,7 +61,7 @@ fn run_many_seeds() {
 
   step = "run two million seeds"
   Console.print("{step}: the mean is {found[3].mean.to_fixed(6)}")
-  check_peak(step, 32_000_000)
+  check_peak(step, array_bytes: 0)
 }
 
 type Circuit = leaf(List<Qubit>, Ref?) | then(Frozen<Circuit>, Frozen<Circuit>)
@@ -74,7 +75,7 @@ fn trace_a_doubled_circuit(memory: Size, qubit_count: Size, has_ref: Bool, doubl
   sim.collect(circuit)
   step = "trace a circuit that's doubled {doublings} times"
   Console.print("{step}: kept {sim.qubit_count()} and {sim.object_count()}")
-  check_peak(step, 32_000_000)
+  check_peak(step, array_bytes: 0)
 }
 
 type Links = Frozen<[Ref; 3000]>
@@ -92,14 +93,7 @@ fn trace_objects_that_share_their_links() {
   sim.collect(refs[0])
   step = "trace objects that share their links"
   Console.print("{step}: kept {sim.object_count()}")
-  check_peak(step, 32_000_000)
-}
-
-fn in_a_second<E>(step: Str, read: fn() -> Text fails E) fails E | TooSlow {
-  start = Clock.monotonic()
-  Console.print("{step}: {read()}")
-  time = Clock.monotonic() - start
-  if time >= 1s { fail TooSlow { step, time } }
+  check_peak(step, array_bytes: 0)
 }
 
 // Fills a limit of exactly 256 MB with qubits that are all 0 or all 1, and reads them. There are
@@ -115,16 +109,21 @@ fn read_a_full_limit() {
 
     for y_count in [0, 2] {
       factors = List.filled_by(count, k => (all[k], if k < y_count { Pauli.y } else { Pauli.x }))
-      in_a_second("{y_count} y and the rest x", () => {
-        sim.expectation([Term { weight: 1.0, factors }]).to_fixed(12)
+      step = "{y_count} y and the rest x"
+      time = time_of(() => {
+        Console.print("{step}: {sim.expectation([Term { weight: 1.0, factors }]).to_fixed(12)}")
       })
+
+      check_time(step, time, 1s)
     }
 
-    in_a_second("the ends' matrix", () => {
+    time = time_of(() => {
       entries = sim.density_matrix([all[0], all[count - 1]]).flatten()
-      entries.map(entry => "{entry.re.round_to(12)}+{entry.im.round_to(12)}i").join(" ")
+      texts = entries.map(entry => "{entry.re.round_to(12)}+{entry.im.round_to(12)}i")
+      Console.print("the ends' matrix: {texts.join(" ")}")
     })
 
+    check_time("the ends' matrix", time, 1s)
     check("read with seed {seed}", sim)
     List<F64>()
   })
@@ -141,14 +140,13 @@ fn reset_in_a_full_limit(bit: Int) {
   }
 
   qubit = all.remove(bit)
-  in_a_second("reset qubit {bit}", () => {
-    sim.reset(qubit)
-    "{sim.bytes_used()} bytes in use"
-  })
+  step = "reset qubit {bit}"
+  check_time(step, time_of(() => sim.reset(qubit)), 1s)
+  Console.print("{step}: {sim.bytes_used()} bytes in use")
 
   ones = all.count(other => sim.probability(other) == 1.0)
   Console.print("its chance is {sim.probability(qubit)}, and {ones} others are still 1")
-  check_peak("reset qubit {bit}", sim.memory_limit + 32_000_000)
+  check_peak(step, sim.memory_limit)
 }
 
 // Adds qubits to a group until it has this many. Each is the control of the gate that merges it, so

@@ -1,22 +1,9 @@
-// Times programs that mustn't be slow, and fails if one is. Times go to standard error, and
-// standard output has only results.
+// Times programs that mustn't be slow, and fails if one is.
 
 import math { pi }
 import qubits { Gate, Pauli, Qubit, Ref, Simulator, Term, Traced, both }
 import random
-
-data TooSlow { step: Text, time: Duration, most: Duration }
-
-fn time_of<E>(work: fn() fails E) -> Duration fails E {
-  start = Clock.monotonic()
-  work()
-  Clock.monotonic() - start
-}
-
-fn check_time(step: Str, time: Duration, most: Duration) {
-  Log.line("{step} took {time}, and may take {most}")
-  if time > most { fail TooSlow { step, time, most } }
-}
+import ./timing { TooSlow, check_time, time_of }
 
 // Abandons 1,000 qubits in a small group, while a group of 1 GB is held.
 fn abandon_beside_a_large_group() {
