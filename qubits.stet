@@ -3,8 +3,13 @@
 //
 // A call that may collect takes `roots`, which is any value, such as a record or a tuple. It has to
 // lead to every qubit and object that the program will use again, however large the limit is.
+//
+// This file has the public calls. collector.stet says when a call collects, estimates.stet has
+// `estimate`, and specs.stet defines the terms that the claims use.
 
 pub module
+
+part collector, estimates, specs
 
 import math { ExactSum }
 import random { Rng }
@@ -43,12 +48,6 @@ pub const bytes_per_amplitude = 16
 
 // A density matrix of this many qubits takes 16 MB.
 pub const max_matrix_qubits = 10
-
-// A simulator's load is its arrays' bytes, plus this for each qubit and each stored object.
-const load_per_item = 256
-
-// A load or an array up to this is too small to be worth collecting, unless the limit calls for it.
-const small_load = 1 << 20
 
 // Why a call was refused.
 pub type Error =
@@ -286,39 +285,6 @@ pub fn Simulator.controlled(
   @register.apply(gate.matrix(), controls, target)
 }
 
-// Collects first if that's due, and refuses the merge if it still wouldn't fit.
-fn Simulator.merge(edit self, operands: [Qubit], roots: any Traced) fails Error {
-  proved require @are_apart(operands), every operand in operands { @has(operand) }
-  claim @keeps_reachable(old self, holdings_of(roots), operands)
-  claim if (old self).can_merge(operands) { succeeds }
-  claim if succeeds {
-    @load() == (old self).load_after_merging(operands) or @has_collected_since(old self)
-  }
-
-  claim if succeeds { @swells_no_array(old self, holdings_of(roots), operands) }
-  claim if fails { @has_collected_since(old self) and not @can_merge(operands) }
-  claim @collects_just_when_due(old self, holdings_of(roots), operands)
-  claim succeeds or (fails :over_memory_limit(_) and @is_out_of_room(old self, operands))
-  claim @merges_only(old self, operands)
-  claim @spares_bystanders(old self, holdings_of(roots), operands)
-  claim if succeeds {
-    every operand in operands { @register.shares_array(operands[0], operand) }
-  }
-
-  claim @register.stays_inexact(old @register)
-  claim if succeeds { @is_as_exact_as_its_parts(old self, operands) }
-
-  if @should_collect_to_merge(operands) {
-    _ = @collect_keeping(holdings_of(roots), operands)
-    proof groups.removals_never_enlarge_a_merge(old @register, @register, operands)
-    if not @can_merge(operands) { fail :over_memory_limit(@memory_limit) }
-  }
-
-  spec collected = @register
-  @register.merge(operands)
-  proof groups.joins_only_after_removals(old @register, collected, @register, operands)
-}
-
 // Flips the target wherever the control is 1. It may collect, as `controlled` does.
 pub fn Simulator.cnot(edit self, control: Qubit, target: Qubit, roots: any Traced) fails Error {
   claim @keeps_reachable(old self, holdings_of(roots), [control, target])
@@ -485,35 +451,6 @@ pub fn Simulator.collect(edit self, roots: any Traced) -> ignorable Report {
   @collect_keeping(holdings_of(roots), [])
 }
 
-fn Simulator.collect_keeping(edit self, roots: Holdings, operands: [Qubit]) -> Report {
-  claim @keeps_reachable(old self, roots, operands)
-  claim @has_just_reachable(old self, roots, operands)
-  claim @spares_groups_in_use(old self, roots, operands)
-  claim @register.joins_nothing(old @register) and @register.keeps_homes(old @register)
-  claim @register.stays_inexact(old @register)
-  claim @totals.collections == old @totals.collections + 1 and @last_load == @load()
-
-  // The sweep is the only way that it measures, and a sweep removes each qubit that it measures.
-  claim never uses Register.measure
-  claim never uses State.remove except [Register.sweep]
-
-  var marks = @objects.mark(roots)
-  marks.held.extend(operands)
-  @objects.free(marks.unreached)
-  swept = @register.sweep(marks.held, edit @hidden_draws)
-  report = Report {
-    collections: 1,
-    measured_qubits: swept.measured_qubits,
-    dropped_groups: swept.dropped_groups,
-    dropped_qubits: swept.dropped_qubits,
-    freed_objects: marks.unreached.size,
-  }
-
-  @totals.add(report)
-  @last_load = @load_with(@register.amplitudes, @qubit_count())
-  report
-}
-
 // Returns false once a qubit has been collected, and for one from a simulator with another seed.
 pub fn Simulator.has(self, qubit: Qubit) -> Bool {
   claim if qubit.seed != @seed() { not result }
@@ -541,36 +478,6 @@ pub fn Simulator.qubit_count(self) -> Size { @register.qubit_count() }
 pub fn Simulator.group_count(self) -> Size { @register.group_count() }
 pub fn Simulator.object_count(self) -> Size { @objects.count() }
 
-fn Simulator.fits(self, amplitudes: Int) -> Bool {
-  amplitudes <= @memory_limit / bytes_per_amplitude
-}
-
-// Returns what the load would be with this many amplitudes and qubits.
-fn Simulator.load_with(self, amplitudes: Int, qubit_count: Int) -> Int {
-  amplitudes * bytes_per_amplitude + (qubit_count + @object_count()) * load_per_item
-}
-
-// Whether a call that would leave this many amplitudes and qubits has to collect first. Waiting
-// for the load to double keeps the cost of tracing in step with the program's own work, even if it
-// abandons nothing.
-fn Simulator.should_collect(self, amplitudes: Int, qubit_count: Int) -> Bool {
-  not @fits(amplitudes) or @load_with(amplitudes, qubit_count) > max(small_load, 2 * @last_load)
-}
-
-// A large group raises the load's bound for all the others, so a merge also has a bound of its own.
-// Past that, making the array costs about as much as visiting every qubit and object does.
-fn Simulator.should_collect_to_merge(self, operands: [Qubit]) -> Bool {
-  sizes = @register.sizes_if_merged(operands) else return true
-  @should_collect(sizes.total, @qubit_count())
-    or sizes.merged * bytes_per_amplitude > max(small_load, @load_with(0, @qubit_count()))
-}
-
-fn Simulator.can_merge(self, operands: [Qubit]) -> Bool {
-  claim result == @has_room_for(operands)
-
-  @register.sizes_if_merged(operands) is some(sizes) and @fits(sizes.total)
-}
-
 fn Simulator.check_live(self, qubit: Qubit) fails Error {
   if qubit.seed != @register.seed { fail :foreign(qubit) }
   if not @has(qubit) { fail :collected(qubit) }
@@ -594,292 +501,4 @@ fn Simulator.check_operands(self, operands: [Qubit]) fails Error {
     @check_live(qubit)
     if not seen.add(qubit) { fail :repeated(qubit) }
   }
-}
-
-// Why an estimate stopped. `Failure` is whatever its experiment can fail with.
-pub type EstimateError<Failure> =
-  | too_few_seeds
-  | failed(Int, Failure)  // The run with this seed failed.
-  | not_finite(Int)       // The run with this seed returned a NaN or an infinity.
-  | wrong_count(Int)      // The run with this seed returned more or fewer numbers than the first.
-
-EstimateError<Failure: Shown> is Shown {
-  fn text(self) -> Text {
-    match self {
-      :too_few_seeds => "an estimate needs at least two seeds"
-      :failed(seed, failure) => "the run with seed {seed} failed: {failure}"
-      :not_finite(seed) => "the run with seed {seed} returned a number that isn't finite"
-      :wrong_count(seed) => "the run with seed {seed} didn't return as many numbers as the first"
-    }
-  }
-}
-
-// Runs the experiment once for each seed from the first to the last, including both, in order. Each
-// run gets a new simulator and its seed. Returns an estimate for each place in the runs' lists.
-pub fn estimate<Object: Traced + Owned, Failure>(
-  first_seed: Int,
-  last_seed: Int,
-  memory_limit: Size,
-  experiment: fn(edit Simulator<Object>, Int) -> List<F64> fails Failure,
-) -> List<Estimate> fails EstimateError<Failure> {
-  claim (fails :too_few_seeds) == (last_seed - first_seed < 1)
-  claim before run_alone(seed, limit, _) {
-    first_seed < last_seed
-      and seed == first_seed + run_alone.calls.size
-      and seed <= last_seed
-      and limit == memory_limit
-  }
-
-  claim if succeeds { run_alone.calls.size == last_seed - first_seed + 1 }
-
-  if last_seed <= first_seed { fail :too_few_seeds }
-
-  var running = run_alone(first_seed, memory_limit, experiment).map(number => Average(number))
-  for seed in first_seed + 1..=last_seed {
-    numbers = run_alone(seed, memory_limit, experiment)
-    if numbers.size != running.size { fail :wrong_count(seed) }
-    for place, number in numbers { running[place].add(number) }
-  }
-
-  running.map(average => average.estimate())
-}
-
-// The simulator ends with this call, so no two exist at once.
-fn run_alone<Object: Traced + Owned, Failure>(
-  seed: Int,
-  memory_limit: Size,
-  experiment: fn(edit Simulator<Object>, Int) -> List<F64> fails Failure,
-) -> List<F64> fails EstimateError<Failure> {
-  var sim = Simulator<Object>.new(seed, memory_limit)
-  numbers = experiment(edit sim, seed) catch failure { fail :failed(seed, failure) }
-  if not numbers.all(number => number.is_finite()) { fail :not_finite(seed) }
-  numbers
-}
-
-// The rest is only for the claims.
-
-spec fn Simulator.seed(self) -> Int { @register.seed }
-
-spec fn Simulator.are_all_foreign(self, found: Holdings) -> Bool {
-  (every qubit in found.qubits.handles { qubit.seed != @seed() })
-    and every ref in found.refs.handles { ref.seed != @seed() }
-}
-
-// Whether this is a foreign operand, and nothing is wrong with those before it.
-spec fn Simulator.is_first_foreign(self, operands: [Qubit], qubit: Qubit) -> Bool {
-  qubit.seed != @seed()
-    and any k in 0..operands.size { operands[k] == qubit and @are_valid(operands[..k]) }
-}
-
-// Whether these qubits are all live, and all different.
-spec fn Simulator.are_valid(self, operands: [Qubit]) -> Bool {
-  every k in 0..operands.size {
-    @has(operands[k]) and every j in 0..k { operands[j] != operands[k] }
-  }
-}
-
-// Whether just the operands' arrays were merged. Unless there was a collection, every other array
-// also has to be just as it was.
-spec fn Simulator.merges_only(self, before: Simulator<Object>, operands: [Qubit]) -> Bool {
-  @register.joins_only(before.register, operands)
-    and (@has_collected_since(before)
-      or @register.keeps_arrays_apart_from(before.register, operands))
-}
-
-// Whether the operands' group is inexact just if one of them was. A collection may add to that.
-spec fn Simulator.is_as_exact_as_its_parts(
-  self,
-  before: Simulator<Object>,
-  operands: [Qubit],
-) -> Bool {
-  @has_collected_since(before) or every operand in operands {
-    @register.is_inexact(operand) == before.register.has_inexact(operands)
-  }
-}
-
-// Whether each qubit that was live and reachable before a call is still live after it.
-spec fn Simulator.keeps_reachable(
-  self,
-  before: Simulator<Object>,
-  roots: Holdings,
-  operands: [Qubit],
-) -> Bool {
-  every qubit: Qubit {
-    if before.has(qubit) and (operands.has(qubit) or before.objects.reaches_qubit(roots, qubit)) {
-      @has(qubit)
-    }
-  }
-}
-
-// Whether what's left is exactly what was reachable before, with each object as it was.
-spec fn Simulator.has_just_reachable(
-  self,
-  before: Simulator<Object>,
-  roots: Holdings,
-  operands: [Qubit],
-) -> Bool {
-  @has_just_reachable_objects(before, roots) and every qubit: Qubit {
-    @has(qubit)
-      == (before.has(qubit) and (operands.has(qubit) or before.objects.reaches_qubit(roots, qubit)))
-  }
-}
-
-spec fn Simulator.has_just_reachable_objects(
-  self,
-  before: Simulator<Object>,
-  roots: Holdings,
-) -> Bool {
-  every ref: Ref {
-    if before.objects.reaches_ref(roots, ref) {
-      @objects.keeps_object(before.objects, ref)
-    } else {
-      not @objects.has(ref)
-    }
-  }
-}
-
-// Whether each array whose qubits were all reachable has just the amplitudes that it had.
-spec fn Simulator.spares_groups_in_use(
-  self,
-  before: Simulator<Object>,
-  roots: Holdings,
-  operands: [Qubit],
-) -> Bool {
-  every qubit: Qubit {
-    if before.is_wholly_reachable(qubit, roots, operands) {
-      @register.keeps_array_of(before.register, qubit)
-    }
-  }
-}
-
-// The same for a gate, which does change its operands' arrays.
-spec fn Simulator.spares_bystanders(
-  self,
-  before: Simulator<Object>,
-  roots: Holdings,
-  operands: [Qubit],
-) -> Bool {
-  every qubit: Qubit {
-    if before.is_wholly_reachable(qubit, roots, operands)
-        and not before.register.touches(operands, qubit) {
-      @register.keeps_array_of(before.register, qubit)
-    }
-  }
-}
-
-// Whether this qubit is live, and every qubit in its array is reachable.
-spec fn Simulator.is_wholly_reachable(
-  self,
-  qubit: Qubit,
-  roots: Holdings,
-  operands: [Qubit],
-) -> Bool {
-  @has(qubit) and every other: Qubit {
-    if @register.shares_array(qubit, other) {
-      operands.has(other) or @objects.reaches_qubit(roots, other)
-    }
-  }
-}
-
-spec fn Simulator.load(self) -> Int {
-  16 * @register.stored_count() + 256 * (@qubit_count() + @object_count())
-}
-
-spec fn Simulator.is_past_both_bounds(self, load: Int) -> Bool {
-  load > 1_048_576 and load > 2 * @last_load
-}
-
-// Whether a call that left the load past both bounds left nothing that the program can't reach.
-spec fn Simulator.piles_up_no_garbage(
-  self,
-  before: Simulator<Object>,
-  roots: Holdings,
-  operands: [Qubit],
-) -> Bool {
-  if before.is_past_both_bounds(@load()) {
-    @has_just_reachable_objects(before, roots) and every qubit: Qubit {
-      if @has(qubit) {
-        operands.has(qubit) or before.objects.reaches_qubit(roots, qubit)
-      }
-    }
-  }
-}
-
-// Whether a gate that joined arrays into a large one left nothing that the program can't reach. It
-// goes by the array that was really made, whatever the other arrays and the last collection were.
-spec fn Simulator.swells_no_array(
-  self,
-  before: Simulator<Object>,
-  roots: Holdings,
-  operands: [Qubit],
-) -> Bool {
-  if before.are_apart(operands) and before.is_large_array(@register.array_size(operands[0])) {
-    @has_just_reachable(before, roots, operands)
-  }
-}
-
-// Whether a gate on these operands has groups to merge.
-spec fn Simulator.are_apart(self, operands: [Qubit]) -> Bool {
-  any operand in operands { not @register.shares_array(operands[0], operand) }
-}
-
-spec fn Simulator.is_large_array(self, amplitudes: Int) -> Bool {
-  16 * amplitudes > 1_048_576 and 16 * amplitudes > 256 * (@qubit_count() + @object_count())
-}
-
-spec fn Simulator.is_large_merge(self, operands: [Qubit]) -> Bool {
-  @are_apart(operands) and @is_large_array(@register.size_after_merging(operands))
-}
-
-spec fn Simulator.has_collected_since(self, before: Simulator<Object>) -> Bool {
-  @totals.collections > before.totals.collections
-}
-
-spec fn Simulator.has_collected_once_since(self, before: Simulator<Object>) -> Bool {
-  @totals.collections == before.totals.collections + 1
-}
-
-// Whether there has been no collection, and every qubit and object is still there.
-spec fn Simulator.has_lost_nothing(self, before: Simulator<Object>) -> Bool {
-  identical(@totals, before.totals)
-    and @last_load == before.last_load
-    and identical(@objects, before.objects)
-    and every qubit: Qubit {
-      if before.has(qubit) { @has(qubit) }
-    }
-}
-
-spec fn Simulator.has_room_for(self, operands: [Qubit]) -> Bool {
-  16 * @register.total_after_merging(operands) <= @memory_limit
-}
-
-spec fn Simulator.load_after_merging(self, operands: [Qubit]) -> Int {
-  16 * @register.total_after_merging(operands) + 256 * (@qubit_count() + @object_count())
-}
-
-// Whether a gate made one full collection if it would otherwise have passed the limit or both of
-// the load's bounds, or merged groups into a large array, and otherwise none.
-spec fn Simulator.collects_just_when_due(
-  self,
-  before: Simulator<Object>,
-  roots: Holdings,
-  operands: [Qubit],
-) -> Bool {
-  if before.has_room_for(operands)
-      and not before.is_past_both_bounds(before.load_after_merging(operands))
-      and not before.is_large_merge(operands) {
-    @has_lost_nothing(before)
-  } else {
-    @has_collected_once_since(before)
-      and @last_load <= @load()
-      and @has_just_reachable(before, roots, operands)
-  }
-}
-
-// Whether a merge fits neither before nor after a collection, and no part of it has been made.
-spec fn Simulator.is_out_of_room(self, before: Simulator<Object>, operands: [Qubit]) -> Bool {
-  @has_collected_since(before)
-    and not before.has_room_for(operands)
-    and not @has_room_for(operands)
-    and @register.joins_nothing(before.register)
 }

@@ -1,0 +1,101 @@
+// When a call collects, and what a collection does.
+
+part of qubits
+
+// A simulator's load is its arrays' bytes, plus this for each qubit and each stored object.
+const load_per_item = 256
+
+// A load or an array up to this is too small to be worth collecting, unless the limit calls for it.
+const small_load = 1 << 20
+
+fn Simulator.fits(self, amplitudes: Int) -> Bool {
+  amplitudes <= @memory_limit / bytes_per_amplitude
+}
+
+// Returns what the load would be with this many amplitudes and qubits.
+fn Simulator.load_with(self, amplitudes: Int, qubit_count: Int) -> Int {
+  amplitudes * bytes_per_amplitude + (qubit_count + @object_count()) * load_per_item
+}
+
+// Whether a call that would leave this many amplitudes and qubits has to collect first. Waiting
+// for the load to double keeps the cost of tracing in step with the program's own work, even if it
+// abandons nothing.
+fn Simulator.should_collect(self, amplitudes: Int, qubit_count: Int) -> Bool {
+  not @fits(amplitudes) or @load_with(amplitudes, qubit_count) > max(small_load, 2 * @last_load)
+}
+
+// A large group raises the load's bound for all the others, so a merge also has a bound of its own.
+// Past that, making the array costs about as much as visiting every qubit and object does.
+fn Simulator.should_collect_to_merge(self, operands: [Qubit]) -> Bool {
+  sizes = @register.sizes_if_merged(operands) else return true
+  @should_collect(sizes.total, @qubit_count())
+    or sizes.merged * bytes_per_amplitude > max(small_load, @load_with(0, @qubit_count()))
+}
+
+fn Simulator.can_merge(self, operands: [Qubit]) -> Bool {
+  claim result == @has_room_for(operands)
+
+  @register.sizes_if_merged(operands) is some(sizes) and @fits(sizes.total)
+}
+
+// Collects first if that's due, and refuses the merge if it still wouldn't fit.
+fn Simulator.merge(edit self, operands: [Qubit], roots: any Traced) fails Error {
+  proved require @are_apart(operands), every operand in operands { @has(operand) }
+  claim @keeps_reachable(old self, holdings_of(roots), operands)
+  claim if (old self).can_merge(operands) { succeeds }
+  claim if succeeds {
+    @load() == (old self).load_after_merging(operands) or @has_collected_since(old self)
+  }
+
+  claim if succeeds { @swells_no_array(old self, holdings_of(roots), operands) }
+  claim if fails { @has_collected_since(old self) and not @can_merge(operands) }
+  claim @collects_just_when_due(old self, holdings_of(roots), operands)
+  claim succeeds or (fails :over_memory_limit(_) and @is_out_of_room(old self, operands))
+  claim @merges_only(old self, operands)
+  claim @spares_bystanders(old self, holdings_of(roots), operands)
+  claim if succeeds {
+    every operand in operands { @register.shares_array(operands[0], operand) }
+  }
+
+  claim @register.stays_inexact(old @register)
+  claim if succeeds { @is_as_exact_as_its_parts(old self, operands) }
+
+  if @should_collect_to_merge(operands) {
+    _ = @collect_keeping(holdings_of(roots), operands)
+    proof groups.removals_never_enlarge_a_merge(old @register, @register, operands)
+    if not @can_merge(operands) { fail :over_memory_limit(@memory_limit) }
+  }
+
+  spec collected = @register
+  @register.merge(operands)
+  proof groups.joins_only_after_removals(old @register, collected, @register, operands)
+}
+
+fn Simulator.collect_keeping(edit self, roots: Holdings, operands: [Qubit]) -> Report {
+  claim @keeps_reachable(old self, roots, operands)
+  claim @has_just_reachable(old self, roots, operands)
+  claim @spares_groups_in_use(old self, roots, operands)
+  claim @register.joins_nothing(old @register) and @register.keeps_homes(old @register)
+  claim @register.stays_inexact(old @register)
+  claim @totals.collections == old @totals.collections + 1 and @last_load == @load()
+
+  // The sweep is the only way that it measures, and a sweep removes each qubit that it measures.
+  claim never uses Register.measure
+  claim never uses State.remove except [Register.sweep]
+
+  var marks = @objects.mark(roots)
+  marks.held.extend(operands)
+  @objects.free(marks.unreached)
+  swept = @register.sweep(marks.held, edit @hidden_draws)
+  report = Report {
+    collections: 1,
+    measured_qubits: swept.measured_qubits,
+    dropped_groups: swept.dropped_groups,
+    dropped_qubits: swept.dropped_qubits,
+    freed_objects: marks.unreached.size,
+  }
+
+  @totals.add(report)
+  @last_load = @load_with(@register.amplitudes, @qubit_count())
+  report
+}
