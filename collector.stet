@@ -38,17 +38,25 @@ fn Simulator.can_merge(self, operands: [Qubit]) -> Bool {
   @register.sizes_if_merged(operands) is some(sizes) and @fits(sizes.total)
 }
 
+// Checks a gate's qubits and puts them in one group, after any collection that's due.
+fn Simulator.gather(edit self, operands: [Qubit], roots: any Traced) fails Error {
+  @check_operands(operands)
+  if not @register.are_together(operands) {
+    @merge(operands, roots)
+  } else if @should_collect(@register.amplitudes, @qubit_count()) {
+    _ = @collect_keeping(holdings_of(roots), operands)
+  }
+}
+
 // Collects first if that's due, and refuses the merge if it still wouldn't fit.
 fn Simulator.merge(edit self, operands: [Qubit], roots: any Traced) fails Error {
   proved require @are_apart(operands), every operand in operands { @has(operand) }
   claim @keeps_reachable(old self, holdings_of(roots), operands)
-  claim if (old self).can_merge(operands) { succeeds }
   claim if succeeds {
     @load() == (old self).load_after_merging(operands) or @has_collected_since(old self)
   }
 
   claim if succeeds { @swells_no_array(old self, holdings_of(roots), operands) }
-  claim if fails { @has_collected_since(old self) and not @can_merge(operands) }
   claim @collects_just_when_due(old self, holdings_of(roots), operands)
   claim succeeds or (fails :over_memory_limit(_) and @is_out_of_room(old self, operands))
   claim @merges_only(old self, operands)

@@ -190,29 +190,14 @@ pub fn Simulator.allocate(edit self, roots: any Traced) -> Qubit fails Error {
   claim if succeeds { result.seed == @seed() and @register.array_size(result) == 2 }
   claim if succeeds { not @register.is_inexact(result) }
   claim if succeeds { @piles_up_no_garbage(old self, holdings_of(roots), [result]) }
-  claim if fails {
-    (fails :over_memory_limit(_))
-      and @has_collected_once_since(old self)
-      and @last_load == @load()
-      and @bytes_used() + 32 > @memory_limit
-      and @has_just_reachable(old self, holdings_of(roots), [])
+
+  // The load can cause a collection, but never a refusal.
+  claim if succeeds {
+    @collects_just_when_due_for_a_qubit(old self, holdings_of(roots), result)
   }
 
-  // The load can cause a collection, but never a refusal. A new qubit adds 32 + 256 to it.
-  spec has_room = (old self).bytes_used() + 32 <= old @memory_limit
-  claim if has_room { succeeds }
-  claim if has_room and not (old self).is_past_both_bounds((old self).load() + 288) {
-    @has_lost_nothing(old self)
-  } else if succeeds {
-    @has_collected_once_since(old self)
-      and @last_load == @load() - 288
-      and @has_just_reachable_objects(old self, holdings_of(roots))
-      and every qubit: Qubit {
-        if @has(qubit) and qubit != result {
-          (old @objects).reaches_qubit(holdings_of(roots), qubit)
-        }
-      }
-  }
+  claim succeeds
+    or (fails :over_memory_limit(_) and @is_out_of_room_for_a_qubit(old self, holdings_of(roots)))
 
   if @should_collect(@register.amplitudes + 2, @qubit_count() + 1) {
     @collect(roots)
@@ -245,43 +230,36 @@ pub fn Simulator.controlled(
   target: Qubit,
   roots: any Traced,
 ) fails Error {
-  claim @keeps_reachable(old self, holdings_of(roots), controls + [target])
-  claim @merges_only(old self, controls + [target])
-  claim @spares_bystanders(old self, holdings_of(roots), controls + [target])
+  spec operands = controls + [target]
+  claim @keeps_reachable(old self, holdings_of(roots), operands)
+  claim @merges_only(old self, operands)
+  claim @spares_bystanders(old self, holdings_of(roots), operands)
   claim if succeeds {
-    @piles_up_no_garbage(old self, holdings_of(roots), controls + [target])
-      and @swells_no_array(old self, holdings_of(roots), controls + [target])
+    @piles_up_no_garbage(old self, holdings_of(roots), operands)
+      and @swells_no_array(old self, holdings_of(roots), operands)
   }
 
   claim if succeeds {
     every control in controls { @register.shares_array(control, target) }
   }
 
-  claim if succeeds { @is_as_exact_as_its_parts(old self, controls + [target]) }
+  claim if succeeds { @is_as_exact_as_its_parts(old self, operands) }
 
   // A valid gate is only refused if it didn't fit, and still doesn't once all the garbage is gone.
-  spec involved = controls + [target]
-  claim if gate.has_finite_angle() and (old self).are_valid(involved) {
-    @collects_just_when_due(old self, holdings_of(roots), involved)
-      and (succeeds or (fails :over_memory_limit(_) and @is_out_of_room(old self, involved)))
+  claim if gate.has_finite_angle() and (old self).are_valid(operands) {
+    @collects_just_when_due(old self, holdings_of(roots), operands)
+      and (succeeds or (fails :over_memory_limit(_) and @is_out_of_room(old self, operands)))
   } else {
     fails and not (fails :over_memory_limit(_)) and identical(self, old self)
   }
 
   claim every qubit: Qubit {
     (fails :foreign(qubit))
-      == (gate.has_finite_angle() and (old self).is_first_foreign(involved, qubit))
+      == (gate.has_finite_angle() and (old self).is_first_foreign(operands, qubit))
   }
 
   if not gate.has_finite_angle() { fail :angle_not_finite }
-  operands = controls + [target]
-  @check_operands(operands)
-  if not @register.are_together(operands) {
-    @merge(operands, roots)
-  } else if @should_collect(@register.amplitudes, @qubit_count()) {
-    _ = @collect_keeping(holdings_of(roots), operands)
-  }
-
+  @gather(controls + [target], roots)
   @register.apply(gate.matrix(), controls, target)
 }
 

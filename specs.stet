@@ -141,11 +141,19 @@ spec fn Simulator.piles_up_no_garbage(
   roots: Holdings,
   operands: [Qubit],
 ) -> Bool {
-  if before.is_past_both_bounds(@load()) {
-    @has_just_reachable_objects(before, roots) and every qubit: Qubit {
-      if @has(qubit) {
-        operands.has(qubit) or before.objects.reaches_qubit(roots, qubit)
-      }
+  if before.is_past_both_bounds(@load()) { @has_no_garbage(before, roots, operands) }
+}
+
+// Whether every qubit and object that's left was reachable before, or is one of the operands.
+spec fn Simulator.has_no_garbage(
+  self,
+  before: Simulator<Object>,
+  roots: Holdings,
+  operands: [Qubit],
+) -> Bool {
+  @has_just_reachable_objects(before, roots) and every qubit: Qubit {
+    if @has(qubit) {
+      operands.has(qubit) or before.objects.reaches_qubit(roots, qubit)
     }
   }
 }
@@ -227,4 +235,38 @@ spec fn Simulator.is_out_of_room(self, before: Simulator<Object>, operands: [Qub
     and not before.has_room_for(operands)
     and not @has_room_for(operands)
     and @register.joins_nothing(before.register)
+}
+
+spec fn Simulator.has_room_for_a_qubit(self) -> Bool {
+  16 * @register.stored_count() + 32 <= @memory_limit
+}
+
+// Whether `allocate` made one full collection if the new qubit would otherwise have passed the
+// limit or both of the load's bounds, and otherwise none. A qubit adds 32 + 256 to the load.
+spec fn Simulator.collects_just_when_due_for_a_qubit(
+  self,
+  before: Simulator<Object>,
+  roots: Holdings,
+  added: Qubit,
+) -> Bool {
+  if before.has_room_for_a_qubit() and not before.is_past_both_bounds(before.load() + 288) {
+    @has_lost_nothing(before)
+  } else {
+    @has_collected_once_since(before)
+      and @last_load == @load() - 288
+      and @has_no_garbage(before, roots, [added])
+  }
+}
+
+// Whether a new qubit fits neither before nor after one full collection.
+spec fn Simulator.is_out_of_room_for_a_qubit(
+  self,
+  before: Simulator<Object>,
+  roots: Holdings,
+) -> Bool {
+  @has_collected_once_since(before)
+    and @last_load == @load()
+    and @has_just_reachable(before, roots, [])
+    and not before.has_room_for_a_qubit()
+    and not @has_room_for_a_qubit()
 }
