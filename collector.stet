@@ -2,40 +2,50 @@
 
 part of qubits
 
-// A simulator's load is its arrays' bytes, plus this for each qubit and each stored object.
-const load_per_item = 256
+// Each qubit and each stored object counts as this many bytes of bookkeeping.
+const bytes_per_item = 256
 
-// A load or an array up to this is too small to be worth collecting, unless the limit calls for it.
+// A load, or a merged array, of up to this many bytes is too small to be worth a collection.
 const small_load = 1 << 20
+const small_array = 1 << 20
 
-fn Simulator.fits(self, amplitudes: Int) -> Bool {
-  amplitudes <= @memory_limit / bytes_per_amplitude
+// Whether a call that would leave these sizes has to collect first, for any of README.md's three
+// reasons. None stands for sizes that are too large to count. The limit is tried first, since sizes
+// that pass it could overflow the others' arithmetic.
+fn Simulator.should_collect(self, planned: Sizes?) -> Bool {
+  sizes = planned else return true
+  @passes_limit(sizes) or @doubles_load(sizes) or @makes_large_array(sizes)
 }
 
-// Returns what the load would be with this many amplitudes and qubits.
-fn Simulator.load_with(self, amplitudes: Int, qubit_count: Int) -> Int {
-  amplitudes * bytes_per_amplitude + (qubit_count + @object_count()) * load_per_item
+fn Simulator.passes_limit(self, sizes: Sizes) -> Bool {
+  sizes.total > @memory_limit / bytes_per_amplitude
 }
 
-// Whether a call that would leave this many amplitudes and qubits has to collect first. Waiting
-// for the load to double keeps the cost of tracing in step with the program's own work, even if it
-// abandons nothing.
-fn Simulator.should_collect(self, amplitudes: Int, qubit_count: Int) -> Bool {
-  not @fits(amplitudes) or @load_with(amplitudes, qubit_count) > max(small_load, 2 * @last_load)
+// Waiting for the load to double keeps the cost of tracing in step with the program's own work,
+// even if it abandons nothing.
+fn Simulator.doubles_load(self, sizes: Sizes) -> Bool {
+  @load_of(sizes) > max(small_load, 2 * @last_load)
 }
 
 // A large group raises the load's bound for all the others, so a merge also has a bound of its own.
 // Past that, making the array costs about as much as visiting every qubit and object does.
-fn Simulator.should_collect_to_merge(self, operands: [Qubit]) -> Bool {
-  sizes = @register.sizes_if_merged(operands) else return true
-  @should_collect(sizes.total, @qubit_count())
-    or sizes.merged * bytes_per_amplitude > max(small_load, @load_with(0, @qubit_count()))
+fn Simulator.makes_large_array(self, sizes: Sizes) -> Bool {
+  sizes.merged * bytes_per_amplitude > max(small_array, @bookkeeping_of(sizes))
 }
 
-fn Simulator.can_merge(self, operands: [Qubit]) -> Bool {
-  claim result == @has_room_for(operands)
+// The load is the bytes of the arrays and of the bookkeeping.
+fn Simulator.load_of(self, sizes: Sizes) -> Int {
+  sizes.total * bytes_per_amplitude + @bookkeeping_of(sizes)
+}
 
-  @register.sizes_if_merged(operands) is some(sizes) and @fits(sizes.total)
+fn Simulator.bookkeeping_of(self, sizes: Sizes) -> Int {
+  (sizes.qubits + @object_count()) * bytes_per_item
+}
+
+// Of the three reasons, only the limit can refuse a call that has collected.
+fn Simulator.check_room(self, planned: Sizes?) fails Error {
+  if planned is some(sizes) and not @passes_limit(sizes) { return }
+  fail :over_memory_limit(@memory_limit)
 }
 
 // Checks a gate's qubits and puts them in one group, after any collection that's due.
@@ -43,7 +53,7 @@ fn Simulator.gather(edit self, operands: [Qubit], roots: any Traced) fails Error
   @check_operands(operands)
   if not @register.are_together(operands) {
     @merge(operands, roots)
-  } else if @should_collect(@register.amplitudes, @qubit_count()) {
+  } else if @should_collect(@register.sizes()) {
     _ = @collect_keeping(holdings_of(roots), operands)
   }
 }
@@ -68,10 +78,10 @@ fn Simulator.merge(edit self, operands: [Qubit], roots: any Traced) fails Error 
   claim @register.stays_inexact(old @register)
   claim if succeeds { @is_as_exact_as_its_parts(old self, operands) }
 
-  if @should_collect_to_merge(operands) {
+  if @should_collect(@register.sizes_if_merged(operands)) {
     _ = @collect_keeping(holdings_of(roots), operands)
     proof groups.removals_never_enlarge_a_merge(old @register, @register, operands)
-    if not @can_merge(operands) { fail :over_memory_limit(@memory_limit) }
+    @check_room(@register.sizes_if_merged(operands))
   }
 
   spec collected = @register
@@ -104,6 +114,6 @@ fn Simulator.collect_keeping(edit self, roots: Holdings, operands: [Qubit]) -> R
   }
 
   @totals.add(report)
-  @last_load = @load_with(@register.amplitudes, @qubit_count())
+  @last_load = @load_of(@register.sizes())
   report
 }

@@ -142,11 +142,19 @@ fn Register.groups_of(self, qubits: [Qubit]) -> List<GroupId> {
   Set.of(qubits.map(qubit => @homes[qubit])).keys().sorted_by(id => -@groups[id].state.size)
 }
 
-// The amplitudes that a merge would leave in the array that it makes, and in all of the arrays.
-pub data MergeSizes { merged: Int, total: Int }
+// What a call would leave: the number of qubits, the amplitudes in all of the arrays, and those in
+// the array that it would make by merging, if there is one.
+pub data Sizes { qubits: Int, total: Int, merged: Int = 0 }
+
+pub fn Register.sizes(self) -> Sizes { Sizes { qubits: @qubit_count(), total: @amplitudes } }
+
+pub fn Register.sizes_if_allocated(self) -> Sizes {
+  Sizes { qubits: @qubit_count() + 1, total: @amplitudes + 2 }
+}
 
 // Returns the sizes if these qubits were all in one group, or none if they're too large to count.
-pub fn Register.sizes_if_merged(self, qubits: [Qubit]) -> MergeSizes? {
+pub fn Register.sizes_if_merged(self, qubits: [Qubit]) -> Sizes? {
+  claim if result is some(sizes) { sizes.qubits == @qubit_count() }
   claim if result is some(sizes) { sizes.total == @total_if_merged(@groups_of(qubits)) }
   claim if result is some(sizes) {
     sizes.merged == @size_after_merging(qubits) and sizes.total == @total_after_merging(qubits)
@@ -167,7 +175,7 @@ pub fn Register.sizes_if_merged(self, qubits: [Qubit]) -> MergeSizes? {
     merged = try merged.checked_mul(size)
   }
 
-  MergeSizes { merged, total: try others.checked_add(merged) }
+  Sizes { qubits: @qubit_count(), total: try others.checked_add(merged), merged }
 }
 
 // Puts the qubits in one group. The largest array grows in place, and the others are joined to it.

@@ -16,7 +16,7 @@ import random { Rng }
 import ./averages { Average }
 import ./complex
 import ./gates
-import ./groups { Register }
+import ./groups { Register, Sizes }
 import ./handles
 import ./objects { Objects }
 import ./state { State, default_page_bits }
@@ -199,9 +199,9 @@ pub fn Simulator.allocate(edit self, roots: any Traced) -> Qubit fails Error {
   claim succeeds
     or (fails :over_memory_limit(_) and @is_out_of_room_for_a_qubit(old self, holdings_of(roots)))
 
-  if @should_collect(@register.amplitudes + 2, @qubit_count() + 1) {
+  if @should_collect(@register.sizes_if_allocated()) {
     @collect(roots)
-    if not @fits(@register.amplitudes + 2) { fail :over_memory_limit(@memory_limit) }
+    @check_room(@register.sizes_if_allocated())
   }
 
   @register.allocate()
