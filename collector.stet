@@ -105,14 +105,7 @@ fn Simulator.collect_keeping(edit self, roots: Holdings, operands: [Qubit]) -> R
   marks.held.extend(operands)
   @objects.free(marks.unreached)
   swept = @register.sweep(marks.held, edit @hidden_draws)
-  report = Report {
-    collections: 1,
-    measured_qubits: swept.measured_qubits,
-    dropped_groups: swept.dropped_groups,
-    dropped_qubits: swept.dropped_qubits,
-    freed_objects: marks.unreached.size,
-  }
-
+  report = Report { ..swept, collections: 1, freed_objects: marks.unreached.size }
   @totals.add(report)
   @last_load = @load_of(@register.sizes())
   report

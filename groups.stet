@@ -7,6 +7,7 @@ import random { Rng }
 import ./complex { Complex, one }
 import ./gates { Matrix, Pauli }
 import ./handles { Qubit }
+import ./reports { Report }
 import ./state { Bit, PageBits, State }
 
 // An outcome counts as certain if the other one's chance was below this.
@@ -430,18 +431,8 @@ fn index_among(part: [Qubit], all: [Qubit], index: Int) -> Int {
   own
 }
 
-// What the collector did. It doesn't say how any hidden measurement came out.
-pub data Swept {
-  // Qubits that were measured out of a group that's still in use.
-  measured_qubits: Size = 0,
-
-  // Wholly unreachable groups, and the qubits in them. None of those was measured.
-  dropped_groups: Size = 0,
-  dropped_qubits: Size = 0,
-}
-
-// Removes every qubit that isn't held.
-pub fn Register.sweep(edit self, held: Set<Qubit>, edit rng: Rng) -> Swept {
+// Removes every qubit that isn't held, and reports just the qubits and the groups.
+pub fn Register.sweep(edit self, held: Set<Qubit>, edit rng: Rng) -> Report {
   claim every qubit: Qubit { @has(qubit) == ((old self).has(qubit) and held.has(qubit)) }
   claim @amplitudes <= old @amplitudes
   claim @keeps_homes(old self) and @stays_inexact(old self)
@@ -462,7 +453,7 @@ pub fn Register.sweep(edit self, held: Set<Qubit>, edit rng: Rng) -> Swept {
 
   spec before = self
   ids = @groups.keys()
-  var swept = Swept {}
+  var swept = Report {}
   for k, id in ids {
     invariant every later in k..ids.size {
       identical(@groups.get(ids[later]), before.groups.get(ids[later]))

@@ -48,7 +48,7 @@ test "a sweep halves the array once for each qubit that isn't held" (seed: Int) 
   var register = Register(1, 2), rng = random.new(seed)
   chain = register.entangled(5)
   swept = register.sweep(Set.of([chain[1], chain[3]]), edit rng)
-  expect swept == Swept { measured_qubits: 3 }
+  expect swept == Report { measured_qubits: 3 }
   expect chain.map(qubit => register.has(qubit)) == [false, true, false, true, false]
   expect register.array_size(chain[1]) == 4 and register.amplitudes == 4
   expect register.measure(chain[1], edit rng) == register.measure(chain[3], edit rng)
@@ -59,7 +59,7 @@ test "a sweep draws nothing for a group that's wholly held or wholly unreachable
   _ = register.entangled(4)
   kept = register.entangled(3)
   _ = register.allocate()
-  expect register.sweep(Set.of(kept), edit rng) == Swept { dropped_groups: 2, dropped_qubits: 5 }
+  expect register.sweep(Set.of(kept), edit rng) == Report { dropped_groups: 2, dropped_qubits: 5 }
   expect rng.next() == unused.next()
   expect register.qubit_count() == 3 and register.amplitudes == 8
   expect is_close(register.probability(kept.map(qubit => (qubit, true))), 0.5)

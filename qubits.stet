@@ -19,6 +19,7 @@ import ./gates
 import ./groups { Register, Sizes }
 import ./handles
 import ./objects { Objects }
+import ./reports
 import ./state { State, default_page_bits }
 import ./tracing { holdings_of }
 
@@ -28,6 +29,7 @@ pub type Gate = gates.Gate
 pub type Pauli = gates.Pauli
 pub type Qubit = handles.Qubit
 pub type Ref = handles.Ref
+pub type Report = reports.Report
 pub type Holdings = tracing.Holdings
 pub trait Traced = tracing.Traced
 
@@ -77,28 +79,6 @@ Error is Shown {
 pub data Term { weight: F64, factors: List<(Qubit, Pauli)> = [] }
 
 fn Term.qubits(self) -> List<Qubit> { @factors.map(((qubit, _)) => qubit) }
-
-// What one or more collections did. It doesn't say how any hidden measurement came out.
-pub data Report {
-  collections: Size = 0,
-
-  // Qubits that were measured out of a group that's still in use. Each halved that group's array.
-  measured_qubits: Size = 0,
-
-  // Wholly unreachable groups, and the qubits in them. None of those was measured.
-  dropped_groups: Size = 0,
-  dropped_qubits: Size = 0,
-
-  freed_objects: Size = 0,
-}
-
-fn Report.add(edit self, other: Report) {
-  @collections += other.collections
-  @measured_qubits += other.measured_qubits
-  @dropped_groups += other.dropped_groups
-  @dropped_qubits += other.dropped_qubits
-  @freed_objects += other.freed_objects
-}
 
 // `Object` is the type of the objects in its heap. A program that shares none can leave it out.
 pub type Simulator<Object: Traced + Owned = ()> {
