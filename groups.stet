@@ -303,18 +303,7 @@ pub fn Register.measure(edit self, qubit: Qubit, edit rng: Rng) -> Bool {
     @is_inexact(other) == (other != qubit and (old self).is_inexact(other))
   }
 
-  home = @homes[qubit]
-  edit group = @groups[home]
-  if group.members.size == 1 {
-    outcome = rng.float() < group.state.probability(1, 1)
-    group.state = State(outcome, @page_bits)
-    group.is_exact = true
-    return outcome
-  }
-
-  outcome = @measure_out(home, group.bit_of(qubit), is_hidden: false, edit rng)
-  @add_alone(qubit, outcome)
-  outcome
+  @set_apart(qubit, is_reset: false, edit rng)
 }
 
 // Leaves a qubit as a new one is. If it shares an array, it's first measured out of that. Nobody is
@@ -333,16 +322,26 @@ pub fn Register.reset(edit self, qubit: Qubit, edit rng: Rng) {
 
   claim never uses State.remove except [Register.measure_out]
 
+  _ = @set_apart(qubit, is_reset: true, edit rng)
+}
+
+// Leaves a qubit exact and alone in its array, and returns its value there. That's 0 for a reset,
+// and otherwise the outcome of measuring it.
+fn Register.set_apart(edit self, qubit: Qubit, is_reset: Bool, edit rng: Rng) -> Bool {
   home = @homes[qubit]
   edit group = @groups[home]
   if group.members.size == 1 {
-    group.state = State(false, @page_bits)
+    // No other qubit depends on the outcome, so a reset takes no draw here.
+    value = not is_reset and rng.float() < group.state.probability(1, 1)
+    group.state = State(value, @page_bits)
     group.is_exact = true
-    return
+    return value
   }
 
-  _ = @measure_out(home, group.bit_of(qubit), is_hidden: true, edit rng)
-  @add_alone(qubit, false)
+  outcome = @measure_out(home, group.bit_of(qubit), is_hidden: is_reset, edit rng)
+  value = not is_reset and outcome
+  @add_alone(qubit, value)
+  value
 }
 
 // Returns the chance that each qubit would be measured to have its value. Groups are independent,
