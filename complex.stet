@@ -11,14 +11,6 @@ pub fn Complex.times(self, other: Complex) -> Complex {
 // Subtracting from 0 keeps a real number's conjugate from printing with a -0.
 pub fn Complex.conjugate(self) -> Complex { Complex { re: @re, im: 0.0 - @im } }
 
-// Takes each part whose size is below `least` as 0. A part that's already 0 keeps its sign.
-internal fn Complex.trimmed(self, least: F64) -> Complex {
-  Complex {
-    re: if 0.0 < @re.abs() < least { 0.0 } else { @re },
-    im: if 0.0 < @im.abs() < least { 0.0 } else { @im },
-  }
-}
-
 pub const zero = Complex { re: 0.0 }
 pub const one = Complex { re: 1.0 }
 

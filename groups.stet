@@ -4,9 +4,10 @@
 part proofs/groups
 
 import random { Rng }
-import ./complex { Complex, one }
+import ./complex { Complex }
 import ./gates { Matrix, Pauli }
 import ./handles { Qubit }
+import ./products { Product }
 import ./reports { Report }
 import ./state { Bit, PageBits, State }
 
@@ -382,52 +383,19 @@ pub fn Register.expectation(self, factors: [(Qubit, Pauli)]) -> F64 {
 }
 
 // Returns these qubits' reduced density matrix, with the first as the index's most significant bit.
-// Each entry is a product of one from each group's own matrix.
 pub fn Register.density_matrix(self, qubits: [Qubit]) -> List<List<Complex>> {
   parts = qubits.group_by(qubit => @homes[qubit])
 
   // One group's matrix is already the answer, and a second of the same size could take 16 MB.
   if parts.size == 1 { return @groups[@homes[qubits[0]]].density_matrix(qubits) }
 
-  // Subnormal numbers are slow to multiply. So the entries count in units of the smallest normal
-  // float, which is a power of two, and less than one unit is taken as 0.
-  unit = F64.smallest_normal()
-  var matrix: List<List<Complex>> = [[one / unit]], covered = List<Qubit>()
-  for home, part in parts {
-    own = @groups[home].density_matrix(part)
-    wider = qubits.filter(qubit => covered.has(qubit) or part.has(qubit))
-    indexes = List.filled_by(1 << wider.size, index => {
-      (index_among(covered, wider, index), index_among(part, wider, index))
-    })
-
-    matrix = indexes.map(((row, own_row)) => {
-      indexes.map(
-        ((column, own_column)) => (matrix[row][column] * own[own_row][own_column]).trimmed(1.0)
-      )
-    })
-
-    covered = wider
-  }
-
-  for edit entries in matrix {
-    for edit entry in entries { entry *= unit }
-  }
-
-  matrix
+  var product = Product(qubits)
+  for home, part in parts { product.include(part, @groups[home].density_matrix(part)) }
+  product.into_matrix()
 }
 
 fn Group.density_matrix(self, qubits: [Qubit]) -> List<List<Complex>> {
   @state.density_matrix(qubits.map(qubit => @bit_of(qubit)))
-}
-
-// Turns an index of the matrix of all the qubits into one of the matrix of a part of them.
-fn index_among(part: [Qubit], all: [Qubit], index: Int) -> Int {
-  var own = 0
-  for k, qubit in all {
-    if part.has(qubit) { own = 2 * own + ((index >> (all.size - 1 - k)) & 1) }
-  }
-
-  own
 }
 
 // Removes every qubit that isn't held, and reports just the qubits and the groups.
