@@ -20,24 +20,37 @@ const headroom = F64(2).powi(256)
 // A factor that's smaller than this can't change any digit of a part that's kept.
 const smallest_factor = 1e-200
 
-// Takes each number that's smaller than `least` as 0, and multiplies the rest by `scale`.
-inline fn trimmed(row: Row, least: F64, scale: F64) -> Row {
+// Takes each number whose size is below `least` as 0.
+inline fn zeroed_below(row: Row, least: F64) -> Row {
   var out = [0.0; 4]
   for k in 0..4 {
-    out[k] = scale * if row[k].abs() < least { 0.0 } else { row[k] }
+    out[k] = if row[k].abs() < least { 0.0 } else { row[k] }
   }
 
   out
 }
 
+inline fn scaled(row: Row, scale: F64) -> Row {
+  var out = [0.0; 4]
+  for k in 0..4 { out[k] = scale * row[k] }
+  out
+}
+
+// These two add the headroom to a factor, and take it off a product.
+inline fn raised(parts: Row) -> Row { scaled(zeroed_below(parts, smallest_factor), headroom) }
+
+inline fn lowered(product: Row) -> Row {
+  scaled(zeroed_below(product, smallest_part * headroom), 1.0 / headroom)
+}
+
 // A complex factor for each lane, laid out so that multiplying a row takes one shuffle. Most are
-// real, and the work that those skip makes up for the trimming.
+// real, and the work that those skip makes up for dropping tiny parts.
 pub type Factor { straight: Row, crossed: Row, is_real: Bool }
 
 pub inline fn Factor.new(even: Complex, odd: Complex) -> Factor {
   Factor {
-    straight: trimmed([even.re, even.re, odd.re, odd.re], smallest_factor, headroom),
-    crossed: trimmed([-even.im, even.im, -odd.im, odd.im], smallest_factor, headroom),
+    straight: raised([even.re, even.re, odd.re, odd.re]),
+    crossed: raised([-even.im, even.im, -odd.im, odd.im]),
     is_real: even.im == 0.0 and odd.im == 0.0,
   }
 }
@@ -55,8 +68,6 @@ inline fn raised_product(factor: Factor, row: Row) -> Row {
 
   product
 }
-
-inline fn lowered(raised: Row) -> Row { trimmed(raised, smallest_part * headroom, 1.0 / headroom) }
 
 inline fn times(factor: Factor, row: Row) -> Row { lowered(raised_product(factor, row)) }
 
@@ -128,14 +139,13 @@ pub simd fn push_scaled(edit out: List<Row>, rows: [Row], factor: Factor) {
 }
 
 // Appends the rows whose index has the one bit of `stride` equal to `value`, multiplied by `scale`.
+// Like `push_lane`, it's only for a removal, and drops no tiny part. `State.remove` says why.
 pub simd fn push_half(edit out: List<Row>, rows: [Row], stride: Size, value: Bool, scale: F64) {
   claim out.size == old out.size + rows.size / 2
 
   var at = if value { stride } else { 0 }
   for _ in 0..rows.size / 2 {
-    var row = rows[at]
-    for k in 0..4 { row[k] *= scale }
-    out.push(row)
+    out.push(scaled(rows[at], scale))
     at = next_index(at, stride)
   }
 }
@@ -149,9 +159,7 @@ pub simd fn push_lane(edit out: List<Row>, rows: [Row], is_odd: Bool, scale: F64
   for at in 0..rows.size / 2 {
     first = rows[2 * at]
     second = rows[2 * at + 1]
-    var row = [first[re], first[re + 1], second[re], second[re + 1]]
-    for k in 0..4 { row[k] *= scale }
-    out.push(row)
+    out.push(scaled([first[re], first[re + 1], second[re], second[re + 1]], scale))
   }
 }
 

@@ -336,6 +336,9 @@ pub fn State.remove(edit self, bit: Bit, draw: F64) -> Outcome {
     (weights.outside, weights.inside)
   }
 
+  // A removal needn't drop tiny parts, since it makes none. What's kept has a length of at most 1,
+  // so this only enlarges them. Drift can leave it a hair below 1, but a part would have to shrink
+  // 67 times from `smallest_part` for its square to be subnormal.
   scale = 1.0 / kept.sqrt()
   stride = @place_of(1 << bit)
   if bit >= @page_bits {
@@ -350,7 +353,8 @@ pub fn State.remove(edit self, bit: Bit, draw: F64) -> Outcome {
   Outcome { value: outcome, other_chance: lost / (kept + lost) }
 }
 
-// Frees the pages that have the other outcome.
+// Frees the pages that have the other outcome. It scales the rest by a gate's own loop, which is
+// the only reason that it drops tiny parts.
 fn keep_pages(edit pages: List<Page>, stride: Size, outcome: Bool, scale: F64) {
   proved require is_power_of_two(stride) and is_power_of_two(pages.size) and stride < pages.size
   proved require every page in pages { page.size == pages[0].size > 0 }

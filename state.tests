@@ -270,6 +270,16 @@ test "a removal loses no part, however unlikely its outcome was" (seed: Int) {
   }
 }
 
+test "a removal leaves no part whose square is subnormal, even after the length has drifted" {
+  var amplitudes = List.filled(16, Amplitude { re: 1e-152, im: -1e-152 })
+  amplitudes[0].re = each(0.999999, 1.000001)
+  var state = state_of(amplitudes, 2)
+  expect not state.remove(each(0..4), last_draw).value  // That's a lane, a row and two pages.
+  for part in state.pages.flatten().flat_map(row => copy row[..]) {
+    expect part == 0.0 or part * part >= F64.smallest_normal()
+  }
+}
+
 test "a part of exactly 1e-152 is kept, and the next smaller isn't" {
   below = F64.from_bits(F64(1e-152).bits() - 1)
   var state = State(false, default_page_bits)
