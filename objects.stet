@@ -49,8 +49,8 @@ pub fn Objects.mark(self, roots: Holdings) -> Marks {
 
   proof roots_are_reached(self, roots)
 
-  var held = copy roots.qubits.handles, unreached = Set.of(@stored.keys()), waiting = List<Ref>()
-  reach(roots.refs.handles, edit unreached, edit waiting)
+  var held = copy roots.qubits(), unreached = Set.of(@stored.keys()), waiting = List<Ref>()
+  reach(roots.refs(), edit unreached, edit waiting)
   while waiting.pop() is some(ref) {
     decreases unreached.size + waiting.size
 
@@ -69,8 +69,8 @@ pub fn Objects.mark(self, roots: Holdings) -> Marks {
 
     proof holdings_are_reached(self, roots, ref)
     found = holdings_of(@stored[ref])
-    held.add_all(found.qubits.handles)
-    reach(found.refs.handles, edit unreached, edit waiting)
+    held.add_all(found.qubits())
+    reach(found.refs(), edit unreached, edit waiting)
   }
 
   marks = Marks { held, unreached }
@@ -121,20 +121,20 @@ pub spec fn Objects.keeps_object(self, before: Objects<Object>, ref: Ref) -> Boo
 // Whether the roots hold this qubit, directly or through any chain of objects.
 pub spec fn Objects.reaches_qubit(self, roots: Holdings, qubit: Qubit) -> Bool {
   any chain: Chain {
-    @is_path(roots, chain.refs) and @holdings_at(roots, chain.refs).qubits.handles.has(qubit)
+    @is_path(roots, chain.refs) and @holdings_at(roots, chain.refs).qubits().has(qubit)
   }
 }
 
 pub spec fn Objects.reaches_ref(self, roots: Holdings, ref: Ref) -> Bool {
   any chain: Chain {
-    @is_path(roots, chain.refs) and @holdings_at(roots, chain.refs).refs.handles.has(ref)
+    @is_path(roots, chain.refs) and @holdings_at(roots, chain.refs).refs().has(ref)
   }
 }
 
 // Whether the roots hold the path's first reference, and each object on it holds the next.
 pub spec fn Objects.is_path(self, roots: Holdings, path: [Ref]) -> Bool {
   (every ref in path { @stored.has(ref) })
-    and every k in 0..path.size { @holdings_at(roots, path[..k]).refs.handles.has(path[k]) }
+    and every k in 0..path.size { @holdings_at(roots, path[..k]).refs().has(path[k]) }
 }
 
 // What's held at the end of a path, which is by the roots themselves if it's empty.
@@ -150,6 +150,6 @@ pub spec fn Objects.holdings_at(self, roots: Holdings, path: [Ref]) -> Holdings 
 pub spec fn Marks.covers(self, found: Holdings) -> Bool { is_noted(found, @held, @unreached) }
 
 spec fn is_noted(found: Holdings, held: Set<Qubit>, unreached: Set<Ref>) -> Bool {
-  (every qubit in found.qubits.handles { held.has(qubit) })
-    and every ref in found.refs.handles { not unreached.has(ref) }
+  (every qubit in found.qubits() { held.has(qubit) })
+    and every ref in found.refs() { not unreached.has(ref) }
 }

@@ -1,5 +1,7 @@
 // A set of handles that's quick to add the same ones to again and again, as a circuit does.
 
+import ./handles { Numbered }
+
 // The table's sizes are the powers of two between these. The largest takes 1 MiB.
 const fewest_slots = 64
 const most_slots = 1 << 16
@@ -10,7 +12,7 @@ const slots_per_miss = 16
 // `recent` is a table of handles that have been met more than once, each at the low bits of its
 // number. It saves hashing them again. It doubles whenever misses have cost more than that would,
 // so handles that share a slot soon stop doing so, and a set with no repeats has no table.
-pub type Seen<Handle: Key + Copy + Plain> {
+pub type Seen<Handle: Numbered + Key + Copy + Plain> {
   pub readonly handles: Set<Handle> = Set(),
   recent: List<Handle> = [],
   misses_left: Size = fewest_slots / slots_per_miss,
@@ -20,12 +22,14 @@ pub type Seen<Handle: Key + Copy + Plain> {
 
 pub fn Seen.new() -> Seen<Handle> { Seen {} }
 
-pub inline fn Seen.add(edit self, handle: Handle, number: Size) {
+pub inline fn Seen.add(edit self, handle: Handle) {
   claim every other: Handle {
     @handles.has(other) == (other == handle or (old @handles).has(other))
   }
 
-  slot = number & (@recent.size - 1)
+  // With no table yet the mask is -1, and any slot that it gives is past the end, and so a miss.
+  // That spares the hot loop a test for an empty table.
+  slot = handle.sequence_number() & (@recent.size - 1)
   @check_recent(handle, slot) catch Miss(_) { @add_to_set(handle, slot) }
 }
 
@@ -49,6 +53,8 @@ simd fn Seen.add_to_set(edit self, handle: Handle, slot: Size) {
   if @misses_left > 0 {
     @misses_left -= 1
   } else if @recent.size < most_slots {
+    // A slot is never empty, so that a lookup is just one comparison. Any handle that's in the set
+    // can fill the new ones, since it only ever matches itself.
     @recent = List.filled(max(2 * @recent.size, fewest_slots), handle)
     @misses_left = @recent.size / slots_per_miss
   }

@@ -6,8 +6,8 @@ part of qubits
 spec fn Simulator.seed(self) -> Int { @register.seed }
 
 spec fn Simulator.are_all_foreign(self, found: Holdings) -> Bool {
-  (every qubit in found.qubits.handles { qubit.seed != @seed() })
-    and every ref in found.refs.handles { ref.seed != @seed() }
+  (every qubit in found.qubits() { qubit.seed != @seed() })
+    and every ref in found.refs() { ref.seed != @seed() }
 }
 
 // Whether this is a foreign operand, and nothing is wrong with those before it.

@@ -6,7 +6,11 @@ import ./handles { Qubit, Ref }
 import ./seen { Seen }
 
 // The handles that have been found in a value. Meeting one again takes no more room.
-pub type Holdings { internal qubits: Seen<Qubit> = Seen(), internal refs: Seen<Ref> = Seen() }
+pub type Holdings { seen_qubits: Seen<Qubit> = Seen(), seen_refs: Seen<Ref> = Seen() }
+
+internal fn Holdings.qubits(self) -> read Set<Qubit> { @seen_qubits.handles }
+
+internal fn Holdings.refs(self) -> read Set<Ref> { @seen_refs.handles }
 
 // A type that can be searched for handles. Tuples, variants and `data` records meet it if their
 // parts do. A record with private fields has to say `pub Name is Traced { may read }`.
@@ -19,11 +23,11 @@ pub fn holdings_of(value: any Traced) -> Holdings {
 }
 
 pub Qubit is Traced {
-  fn trace(self, edit found: Holdings) { found.qubits.add(self, @number) }
+  fn trace(self, edit found: Holdings) { found.seen_qubits.add(self) }
 }
 
 pub Ref is Traced {
-  fn trace(self, edit found: Holdings) { found.refs.add(self, @number) }
+  fn trace(self, edit found: Holdings) { found.seen_refs.add(self) }
 }
 
 every record of Traced is Traced {
@@ -53,8 +57,12 @@ Read<T: Traced> is Traced {
   fn trace(self, edit found: Holdings) { T.trace(self, edit found) }
 }
 
+// A list of this many items is long enough to make up for the call to `trace_in_blocks`. Either way
+// finds the same handles, so the number only affects speed.
+const many_items = 64
+
 inline fn trace_items<T: Traced>(items: [T], edit found: Holdings) {
-  if items.size >= 64 { return trace_in_blocks(items, edit found) }
+  if items.size >= many_items { return trace_in_blocks(items, edit found) }
   for item in items { item.trace(edit found) }
 }
 
@@ -74,6 +82,8 @@ Slice<T: Traced> is Traced {
   fn trace(self, edit found: Holdings) { trace_items(self, edit found) }
 }
 
+// An array doesn't use `trace_items`. With its size known to the compiler, the plain loop is at
+// least as fast, even for thousands of items.
 Array<T: Traced, n> is Traced {
   fn trace(self, edit found: Holdings) {
     for item in self { item.trace(edit found) }

@@ -1,7 +1,7 @@
 fn qubit(number: Size) -> Qubit { Qubit { seed: 1, number } }
 
 fn numbers_in(value: any Traced) -> List<Int> {
-  holdings_of(value).qubits.handles.map(found => Int(found.number))
+  holdings_of(value).qubits().map(found => Int(found.number))
 }
 
 type Tree = empty | leaf(Qubit) | branch(Text, List<Tree>)
@@ -19,7 +19,7 @@ test "records, variants and optionals are traced to any depth" {
   tree = Tree.branch("top", [:empty, :leaf(qubit(2)), :branch("inner", [:leaf(qubit(3))])])
   lab = Lab { name: "north", runs: 9, spare: qubit(1), tree, partner: Ref { seed: 1, number: 7 } }
   expect numbers_in(lab) == [1, 2, 3]
-    and holdings_of(lab).refs.handles.keys() == [Ref { seed: 1, number: 7 }]
+    and holdings_of(lab).refs().keys() == [Ref { seed: 1, number: 7 }]
   expect numbers_in(Lab { ..lab, spare: none }) == [2, 3]
   expect numbers_in(Borrower { lab, extra: [qubit(4)] }) == [1, 2, 3, 4]
 }
@@ -42,8 +42,8 @@ fn item(number: Size) -> Item { Item { qubit: qubit(number), ref: Ref { seed: 1,
 fn holds_items(value: any Traced, count: Int) -> Bool {
   found = holdings_of(value)
   expected = List.filled_by(count, number => number)
-  found.qubits.handles.map(held => Int(held.number)).sorted() == expected
-    and found.refs.handles.map(held => Int(held.number)).sorted() == expected
+  found.qubits().map(held => Int(held.number)).sorted() == expected
+    and found.refs().map(held => Int(held.number)).sorted() == expected
 }
 
 test "every item of a container is traced, however many there are" {
@@ -64,6 +64,12 @@ test "every item of a container is traced, however many there are" {
   expect holds_items(deque, count) and holds_items(heap, count)
 }
 
+test "every item of a long array is traced" {
+  var array = [item(0); 67]
+  for number, edit entry in array { entry = item(number) }
+  expect holds_items(array, 67)
+}
+
 type Few = Int where 0 <= it < 4
 
 // With so few seeds and numbers, most lists name some handle twice.
@@ -73,10 +79,8 @@ test "each handle is kept once, however often and in whatever order it's named" 
   qubits = named.map(((seed, number)) => Qubit { seed, number })
   refs = named.map(((seed, number)) => Ref { seed, number })
   found = holdings_of((qubits, refs))
-  expect found.qubits.handles.size == Set.of(qubits).size
-    and qubits.all(held => found.qubits.handles.has(held))
-  expect found.refs.handles.size == Set.of(refs).size
-    and refs.all(held => found.refs.handles.has(held))
+  expect found.qubits().size == Set.of(qubits).size and qubits.all(held => found.qubits().has(held))
+  expect found.refs().size == Set.of(refs).size and refs.all(held => found.refs().has(held))
 }
 
 type Bundle = nothing | triple(Item, Item, Item)

@@ -21,8 +21,8 @@ proof fn closed_marks_cover_paths<Object: Traced + Owned>(
 }
 
 proof fn roots_are_reached<Object: Traced + Owned>(objects: Objects<Object>, roots: Holdings) {
-  claim every qubit in roots.qubits.handles { objects.reaches_qubit(roots, qubit) }
-  claim every ref in roots.refs.handles { objects.reaches_ref(roots, ref) }
+  claim every qubit in roots.qubits() { objects.reaches_qubit(roots, qubit) }
+  claim every ref in roots.refs() { objects.reaches_ref(roots, ref) }
 
   end_of_path_is_reached(objects, roots, Chain { refs: [] })
 }
@@ -35,14 +35,14 @@ proof fn holdings_are_reached<Object: Traced + Owned>(
   require objects.stored.has(ref), objects.reaches_ref(roots, ref)
 
   spec found = holdings_of(objects.stored[ref])
-  claim every qubit in found.qubits.handles { objects.reaches_qubit(roots, qubit) }
-  claim every next in found.refs.handles { objects.reaches_ref(roots, next) }
+  claim every qubit in found.qubits() { objects.reaches_qubit(roots, qubit) }
+  claim every next in found.refs() { objects.reaches_ref(roots, next) }
 
   prove every chain: Chain {
     if objects.is_path(roots, chain.refs)
-        and objects.holdings_at(roots, chain.refs).refs.handles.has(ref) {
-      (every qubit in found.qubits.handles { objects.reaches_qubit(roots, qubit) })
-        and every next in found.refs.handles { objects.reaches_ref(roots, next) }
+        and objects.holdings_at(roots, chain.refs).refs().has(ref) {
+      (every qubit in found.qubits() { objects.reaches_qubit(roots, qubit) })
+        and every next in found.refs() { objects.reaches_ref(roots, next) }
     }
   } by {
     // A path to whatever holds the reference goes on to the object itself.
@@ -59,11 +59,11 @@ proof fn end_of_path_is_reached<Object: Traced + Owned>(
   chain: Chain,
 ) {
   require objects.is_path(roots, chain.refs)
-  claim every qubit in objects.holdings_at(roots, chain.refs).qubits.handles {
+  claim every qubit in objects.holdings_at(roots, chain.refs).qubits() {
     objects.reaches_qubit(roots, qubit)
   }
 
-  claim every ref in objects.holdings_at(roots, chain.refs).refs.handles {
+  claim every ref in objects.holdings_at(roots, chain.refs).refs() {
     objects.reaches_ref(roots, ref)
   }
 }
@@ -73,7 +73,7 @@ pub proof fn foreign_refs_lead_nowhere<Object: Traced + Owned>(
   objects: Objects<Object>,
   roots: Holdings,
 ) {
-  claim if every ref in roots.refs.handles { ref.seed != objects.seed } {
+  claim if every ref in roots.refs() { ref.seed != objects.seed } {
     every chain: Chain {
       if objects.is_path(roots, chain.refs) { chain.refs.size == 0 }
     }
