@@ -327,8 +327,8 @@ pub fn Register.reset(edit self, qubit: Qubit, edit rng: Rng) {
 }
 
 // Leaves a qubit exact and alone in its array, and returns its value there. That's 0 for a reset,
-// and otherwise the outcome of measuring it.
-fn Register.set_apart(edit self, qubit: Qubit, is_reset: Bool, edit rng: Rng) -> Bool {
+// and otherwise the outcome of measuring it. Without `inline`, a lone reset takes a tenth longer.
+inline fn Register.set_apart(edit self, qubit: Qubit, is_reset: Bool, edit rng: Rng) -> Bool {
   home = @homes[qubit]
   edit group = @groups[home]
   if group.members.size == 1 {
