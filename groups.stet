@@ -296,9 +296,6 @@ pub fn Register.apply(edit self, matrix: Matrix, controls: [Qubit], target: Qubi
 // A qubit that has been measured is no longer entangled, so it moves to an array of its own. Its
 // state is then just the outcome, which makes it exact.
 pub fn Register.measure(edit self, qubit: Qubit, edit rng: Rng) -> Bool {
-  claim @amplitudes <= old @amplitudes
-  claim every other: Qubit { @has(other) == (old self).has(other) }
-  claim @joins_nothing(old self) and @keeps_arrays_apart_from(old self, [qubit])
   claim every other: Qubit { @shares_array(qubit, other) == (other == qubit) }
   claim every other: Qubit {
     @is_inexact(other) == (other != qubit and (old self).is_inexact(other))
@@ -311,9 +308,6 @@ pub fn Register.measure(edit self, qubit: Qubit, edit rng: Rng) -> Bool {
 // told the outcome, so the rest of the group fares just as if the qubit had been collected.
 pub fn Register.reset(edit self, qubit: Qubit, edit rng: Rng) {
   claim @is_like_new(qubit) and @has_split_off(old self, qubit)
-  claim @amplitudes <= old @amplitudes
-  claim every other: Qubit { @has(other) == (old self).has(other) }
-  claim @joins_nothing(old self) and @keeps_arrays_apart_from(old self, [qubit])
   claim @others_stay_inexact(old self, qubit)
 
   // It measures no other qubit.
@@ -329,6 +323,10 @@ pub fn Register.reset(edit self, qubit: Qubit, edit rng: Rng) {
 // Leaves a qubit exact and alone in its array, and returns its value there. That's 0 for a reset,
 // and otherwise the outcome of measuring it. Without `inline`, a lone reset takes a tenth longer.
 inline fn Register.set_apart(edit self, qubit: Qubit, is_reset: Bool, edit rng: Rng) -> Bool {
+  claim @amplitudes <= old @amplitudes
+  claim every other: Qubit { @has(other) == (old self).has(other) }
+  claim @joins_nothing(old self) and @keeps_arrays_apart_from(old self, [qubit])
+
   home = @homes[qubit]
   edit group = @groups[home]
   if group.members.size == 1 {

@@ -184,7 +184,12 @@ pub fn Simulator.allocate(edit self, roots: any Traced) -> Qubit fails Error {
     @check_room(@register.sizes_if_allocated())
   }
 
-  @register.allocate()
+  spec ready = self
+  prove @has_collected_since(old self) == (old self).is_due_for_a_qubit()
+  qubit = @register.allocate()
+  prove @load() == ready.load() + 288
+  prove if @has_collected_since(old self) { @has_no_garbage(old self, holdings_of(roots), [qubit]) }
+  qubit
 }
 
 // Applies a gate to one qubit. That needs no memory, so it never collects.

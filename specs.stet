@@ -241,20 +241,25 @@ spec fn Simulator.has_room_for_a_qubit(self) -> Bool {
   16 * @register.stored_count() + 32 <= @memory_limit
 }
 
-// Whether `allocate` made one full collection if the new qubit would otherwise have passed the
-// limit or both of the load's bounds, and otherwise none. A qubit adds 32 + 256 to the load.
+// Whether a new qubit would pass the limit or both of the load's bounds. It adds 32 + 256 to the
+// load.
+spec fn Simulator.is_due_for_a_qubit(self) -> Bool {
+  not @has_room_for_a_qubit() or @is_past_both_bounds(@load() + 288)
+}
+
+// Whether `allocate` made one full collection if that was due, and otherwise none.
 spec fn Simulator.collects_just_when_due_for_a_qubit(
   self,
   before: Simulator<Object>,
   roots: Holdings,
   added: Qubit,
 ) -> Bool {
-  if before.has_room_for_a_qubit() and not before.is_past_both_bounds(before.load() + 288) {
-    @has_lost_nothing(before)
-  } else {
+  if before.is_due_for_a_qubit() {
     @has_collected_once_since(before)
       and @last_load == @load() - 288
       and @has_no_garbage(before, roots, [added])
+  } else {
+    @has_lost_nothing(before)
   }
 }
 
