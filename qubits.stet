@@ -184,6 +184,7 @@ pub fn Simulator.allocate(edit self, roots: any Traced) -> Qubit fails Error {
     @check_room(@register.sizes_if_allocated())
   }
 
+  // These steps save the claims a long search.
   spec ready = self
   prove @has_collected_since(old self) == (old self).is_due_for_a_qubit()
   qubit = @register.allocate()
