@@ -17,9 +17,9 @@ pub Ref is Equal
 internal trait Numbered { sequence_number(self) -> Size uses nothing }
 
 pub Qubit is Numbered {
-  fn sequence_number(self) -> Size { @number }
+  inline fn sequence_number(self) -> Size { @number }
 }
 
 pub Ref is Numbered {
-  fn sequence_number(self) -> Size { @number }
+  inline fn sequence_number(self) -> Size { @number }
 }

@@ -20,27 +20,23 @@ const headroom = F64(2).powi(256)
 // A factor that's smaller than this can't change any digit of a part that's kept.
 const smallest_factor = 1e-200
 
-// Takes each number whose size is below `least` as 0.
-inline fn zeroed_below(row: Row, least: F64) -> Row {
-  var out = [0.0; 4]
-  for k in 0..4 {
-    out[k] = if row[k].abs() < least { 0.0 } else { row[k] }
-  }
+inline fn zero_if_below(number: F64, least: F64) -> F64 {
+  if number.abs() < least { 0.0 } else { number }
+}
 
+// Drops a factor's parts that are too small to matter, and gives the rest their headroom.
+inline fn raised(parts: Row) -> Row {
+  var out = [0.0; 4]
+  for k in 0..4 { out[k] = headroom * zero_if_below(parts[k], smallest_factor) }
   out
 }
 
-inline fn scaled(row: Row, scale: F64) -> Row {
-  var out = [0.0; 4]
-  for k in 0..4 { out[k] = scale * row[k] }
-  out
-}
-
-// These two add the headroom to a factor, and take it off a product.
-inline fn raised(parts: Row) -> Row { scaled(zeroed_below(parts, smallest_factor), headroom) }
-
+// Drops a product's tiny parts, and takes the headroom off the rest.
 inline fn lowered(product: Row) -> Row {
-  scaled(zeroed_below(product, smallest_part * headroom), 1.0 / headroom)
+  (least, scale) = (smallest_part * headroom, 1.0 / headroom)
+  var out = [0.0; 4]
+  for k in 0..4 { out[k] = scale * zero_if_below(product[k], least) }
+  out
 }
 
 // A complex factor for each lane, laid out so that multiplying a row takes one shuffle. Most are
@@ -145,7 +141,9 @@ pub simd fn push_half(edit out: List<Row>, rows: [Row], stride: Size, value: Boo
 
   var at = if value { stride } else { 0 }
   for _ in 0..rows.size / 2 {
-    out.push(scaled(rows[at], scale))
+    var row = rows[at]
+    for k in 0..4 { row[k] *= scale }
+    out.push(row)
     at = next_index(at, stride)
   }
 }
@@ -159,7 +157,9 @@ pub simd fn push_lane(edit out: List<Row>, rows: [Row], is_odd: Bool, scale: F64
   for at in 0..rows.size / 2 {
     first = rows[2 * at]
     second = rows[2 * at + 1]
-    out.push(scaled([first[re], first[re + 1], second[re], second[re + 1]], scale))
+    var row = [first[re], first[re + 1], second[re], second[re + 1]]
+    for k in 0..4 { row[k] *= scale }
+    out.push(row)
   }
 }
 
